@@ -1,0 +1,49 @@
+// Sets of scenes. Scene n is bit n, so a set is also its own position in a table of all sets.
+
+// Planning visits every set of scenes, so each scene doubles its time and memory.
+pub const max_scenes = 20
+
+pub type SceneId = Int where 0 <= it < max_scenes
+pub type SceneCount = Int where 0 <= it <= max_scenes
+
+pub data SceneSet { bits: u32 }
+
+// Returns how many different sets can be made from this many scenes.
+pub fn set_count(scenes: SceneCount) -> Int { 1 << scenes }
+
+pub fn SceneSet.first(count: SceneCount) -> SceneSet {
+  claim every scene in 0..max_scenes { result.has(scene) == (scene < count) }
+  claim result.bits < set_count(count)
+
+  SceneSet { bits: u32(set_count(count) - 1) }
+}
+
+pub fn SceneSet.has(self, scene: SceneId) -> Bool { (@bits >> scene) & 1 == 1 }
+
+pub fn SceneSet.is_empty(self) -> Bool {
+  claim if @bits < set_count(max_scenes) {
+    result == every scene in 0..max_scenes { not @has(scene) }
+  }
+
+  @bits == 0
+}
+
+pub fn SceneSet.without(self, scene: SceneId) -> SceneSet {
+  claim every other in 0..max_scenes { result.has(other) == (@has(other) and other != scene) }
+  claim result.bits <= @bits
+
+  SceneSet { bits: @bits & ~(u32(1) << scene) }
+}
+
+pub fn SceneSet.list(self) -> List<SceneId> {
+  var scenes = List<SceneId>()
+  for scene in 0..max_scenes {
+    if @has(scene) { scenes.push(scene) }
+  }
+
+  scenes
+}
+
+expect SceneSet.first(4).without(1).without(1).list() == [0, 2, 3]
+expect SceneSet.first(1).without(0).is_empty()
+expect SceneSet.first(max_scenes).list().size == max_scenes

@@ -1,0 +1,53 @@
+// A shoot as the location manager describes it, and the rule for when a scene may be shot.
+import big { Nat }
+import time { Date }
+import ./scene_set { SceneSet, max_scenes }
+
+// A kind of weather, by its position in `Shoot.weather_names`.
+pub type Weather = Size
+
+// The chance of each kind of weather is its weight, divided by the total of the day's weights.
+pub data Day { date: Date, weights: List<Nat> }
+
+// A run of dates, including both ends.
+pub data Span { first: Date, last: Date }
+
+// A scene that needs no permit has none, and may be shot on any day.
+pub data Scene { name: Text, suits: List<Weather>, permit: List<Span>? }
+
+// The days are in date order. Spare days aren't part of the shoot, but could be added to it.
+pub data Shoot {
+  weather_names: List<Text>,
+  days: List<Day>,
+  spare_days: List<Day> = [],
+  scenes: Scenes,
+}
+
+pub type Scenes = List<Scene> where it.size <= max_scenes
+
+pub fn Day.total_weight(self) -> Nat {
+  claim result.value() == @weights.sum(weight => weight.value())
+
+  var total = Nat.zero()
+  for weight in @weights { total = total.add(weight) }
+  total
+}
+
+pub fn Scene.is_permitted(self, date: Date) -> Bool {
+  spans = @permit else return true
+  spans.any(span => span.first <= date and date <= span.last)
+}
+
+pub fn Scene.allows(self, date: Date, weather: Weather) -> Bool {
+  // **Permits and weather.** A scene may be shot just when the weather suits it, and the date is
+  // within its permit, if it has one.
+  claim result
+    == (@suits.has(weather) and match @permit {
+      some(spans) => any span in spans { not (date < span.first or span.last < date) }
+      none => true
+    })
+
+  @suits.has(weather) and @is_permitted(date)
+}
+
+pub fn Shoot.all_scenes(self) -> SceneSet { SceneSet.first(@scenes.size) }

@@ -4,8 +4,15 @@ import big { Nat }
 // A fraction from 0 to 1. It's kept in lowest terms, so `==` compares values.
 pub type Chance { pub readonly numerator: Nat, pub readonly denominator: Nat }
 
+pub spec fn Chance.equals_ratio(self, part: Int, whole: Int) -> Bool {
+  whole > 0
+    and @denominator.value() > 0
+    and @numerator.value() * whole == part * @denominator.value()
+}
+
 pub fn Chance.new(part: Nat, whole: Nat) -> Chance {
   require not whole.is_zero(), part.compare(whole) <= 0
+  claim result.equals_ratio(part.value(), whole.value())
 
   common = part.gcd(whole)
   Chance { numerator: divide_exactly(part, common), denominator: divide_exactly(whole, common) }
@@ -14,6 +21,8 @@ pub fn Chance.new(part: Nat, whole: Nat) -> Chance {
 pub fn Chance.certain() -> Chance { Chance(Nat.from_u64(1), Nat.from_u64(1)) }
 
 fn divide_exactly(number: Nat, factor: Nat) -> Nat {
+  claim factor.value() > 0 and result.value() * factor.value() == number.value()
+
   division = number.div_rem(factor) else panic("a factor isn't zero")
   if not division.remainder.is_zero() { panic("a factor leaves no remainder") }
   division.quotient

@@ -35,6 +35,11 @@ pub fn SceneSet.without(self, scene: SceneId) -> SceneSet {
   SceneSet { bits: @bits & ~(u32(1) << scene) }
 }
 
+// The scenes that are left after a day on which this scene, or none, is shot.
+pub fn SceneSet.after(self, choice: SceneId?) -> SceneSet {
+  if choice is some(scene) { @without(scene) } else { self }
+}
+
 pub fn SceneSet.list(self) -> List<SceneId> {
   var scenes = List<SceneId>()
   for scene in 0..max_scenes {

@@ -1,0 +1,49 @@
+import ./samples { Sample, SampleDay, SampleScene }
+
+const sun = 0
+const rain = 2
+const indoor = SampleScene { suits: [0, 1, 2], permit: none }
+const outdoor = SampleScene { suits: [sun], permit: none }
+
+// Plans for days from 1 May on, each as likely to be sunny as wet.
+fn plan_for(day_count: Size, scenes: List<SampleScene>) -> Plan {
+  days = List.filled_by(day_count, day => SampleDay { date: day + 1, sixths: [3, 0, 3] })
+  Plan(Sample { days, scenes }.shoot())
+}
+
+test "the cover set is saved for rain" {
+  plan = plan_for(2, [indoor, outdoor])
+  expect plan.choice(0, sun, SceneSet.first(2)) == 1
+  expect plan.choice(0, rain, SceneSet.first(2)) == 0
+  expect plan.chance().fraction() == "3/4"
+}
+
+test "a cover set is shot in the sun if its permit is about to end" {
+  plan = plan_for(3, [outdoor, SampleScene { ..indoor, permit: [(1, 1)] }])
+  expect plan.choice(0, sun, SceneSet.first(2)) == 1
+  expect plan.chance().fraction() == "3/4"
+}
+
+test "a tie goes to the scene that suits the least weather, and then to the first listed" {
+  days = List.filled_by(4, day => SampleDay { date: day + 1, sixths: [6, 0, 0] })
+  plan = Plan(Sample { days, scenes: [indoor, outdoor, outdoor] }.shoot())
+  expect plan.chance().is_certain()
+  expect plan.choice(0, sun, SceneSet.first(3)) == 1
+}
+
+test "an impossible shoot has a chance of exactly zero" {
+  first_day_only = SampleScene { ..indoor, permit: [(1, 1)] }
+  expect plan_for(0, [indoor]).chance().is_zero()
+  expect plan_for(1, [indoor, indoor]).chance().is_zero()
+  expect plan_for(9, [first_day_only, first_day_only]).chance().is_zero()
+  expect plan_for(9, [SampleScene { suits: [1], permit: none }]).chance().is_zero()
+}
+
+test "the chance stays exact when the weights outgrow 64 bits" {
+  expect plan_for(31, [outdoor]).chance().fraction() == "2147483647/2147483648"
+}
+
+test "the chance is the best that an exhaustive search finds" (seed: u64) {
+  sample = Sample(seed)
+  expect Plan(sample.shoot()).chance() == sample.best_chance()
+}

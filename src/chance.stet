@@ -18,6 +18,7 @@ pub fn Chance.new(part: Nat, whole: Nat) -> Chance {
   Chance { numerator: divide_exactly(part, common), denominator: divide_exactly(whole, common) }
 }
 
+pub fn Chance.zero() -> Chance { Chance(Nat.zero(), Nat.from_u64(1)) }
 pub fn Chance.certain() -> Chance { Chance(Nat.from_u64(1), Nat.from_u64(1)) }
 
 fn divide_exactly(number: Nat, factor: Nat) -> Nat {

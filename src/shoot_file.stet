@@ -1,0 +1,151 @@
+// Reads the file that describes a shoot. README.md gives its format.
+import big { Nat }
+import time { Date }
+import unicode
+import ./chance { Chance, to_weights }
+import ./scene_set { max_scenes }
+import ./shoot { Day, Scene, Shoot, Span, Weather }
+
+// A mistake has no line number if it's about the whole file.
+pub data Mistake { line_number: Int? = none, message: Text }
+
+pub fn Mistake.describe(self) -> Text {
+  if @line_number is some(number) { "line {number}: {@message}" } else { @message }
+}
+
+pub fn parse(text: Str) -> Shoot {
+  var shoot = Shoot { weather_names: [], days: [], scenes: [] }
+  for index, line in text.trim_prefix("\u{feff}").lines() {
+    add_line(edit shoot, line) catch e { fail Mistake { ..e, line_number: index + 1 } }
+  }
+
+  if shoot.days.is_empty() { fail Mistake { message: "no days are listed" } }
+  if shoot.scenes.is_empty() { fail Mistake { message: "no scenes are listed" } }
+  shoot.days.sort_by(day => day.date)
+  shoot.spare_days.sort_by(day => day.date)
+  shoot
+}
+
+fn add_line(edit shoot: Shoot, raw_line: Str) {
+  line = raw_line.words().list().join(" ")
+  if line.is_empty() or line.starts_with("#") { return }
+  if line.char_list().any(char => char.is_unsafe_to_print()) {
+    fail Mistake { message: "there's a control character in this line" }
+  }
+
+  (keyword, after_keyword) = line.cut(' ')
+  rest = after_keyword else ""
+  match keyword {
+    "weather" if shoot.weather_names.is_empty() => shoot.weather_names = parse_weather_names(rest)
+    "weather" => fail Mistake { message: "the kinds of weather are already listed" }
+    "day" | "spare" | "scene" if shoot.weather_names.is_empty() => {
+      fail Mistake { message: "the 'weather' line has to come first" }
+    }
+    "day" => shoot.days.push(parse_day(shoot, rest))
+    "spare" => shoot.spare_days.push(parse_day(shoot, rest))
+    "scene" if shoot.scenes.size < max_scenes => shoot.scenes.push(parse_scene(shoot, rest))
+    "scene" => fail Mistake { message: "at most {max_scenes} scenes can be planned" }
+    else => fail Mistake { message: "expected weather, day, spare or scene, but found '{keyword}'" }
+  }
+}
+
+fn parse_weather_names(text: Str) -> List<Text> {
+  var names = List<Text>()
+  for name in text.words() {
+    if name == "any" or name.has('|') or name.has(',') {
+      fail Mistake { message: "'{name}' can't be the name of a kind of weather" }
+    }
+
+    if names.has(name) { fail listed_twice(name) }
+    names.push(name)
+  }
+
+  if names.is_empty() {
+    fail Mistake { message: "expected kinds of weather, such as: sun rain" }
+  }
+
+  names
+}
+
+// Reads "2027-05-03 sun 60% rain 40%".
+fn parse_day(shoot: Shoot, text: Str) -> Day {
+  (date_text, forecast) = text.cut(' ')
+  date = parse_date(date_text)
+  if shoot.days.any(day => day.date == date) or shoot.spare_days.any(day => day.date == date) {
+    fail listed_twice(date_text)
+  }
+
+  Day { date, weights: parse_forecast(shoot, forecast else "") }
+}
+
+fn parse_forecast(shoot: Shoot, text: Str) -> List<Nat> {
+  var chances = List<Chance?>.filled(shoot.weather_names.size, none), unassigned = Chance.certain()
+  words = text.words().list()
+  for pair in words.chunks(2) {
+    weather = parse_weather(shoot, pair[0])
+    [name, written] = pair else fail Mistake { message: "expected a chance after '{pair[0]}'" }
+    if chances[weather] is not none { fail listed_twice(name) }
+    parsed = Chance.parse(written)
+      else fail Mistake { message: "expected a chance such as 60% or 1/3, but found '{written}'" }
+    unassigned = unassigned.minus(parsed)
+      else fail Mistake { message: "the chances add up to more than 100%" }
+    chances[weather] = parsed
+  }
+
+  if not unassigned.is_zero() {
+    fail Mistake { message: "the chances fall short of 100% by {unassigned.percent()}" }
+  }
+
+  to_weights(chances.map(given => given else Chance.zero()))
+}
+
+// Reads "Harbor chase | sun cloud | 2027-05-03..2027-05-07", whose last part is optional.
+fn parse_scene(shoot: Shoot, text: Str) -> Scene {
+  parts = text.split('|').map(part => part.trim())
+  if parts.size is not 2 | 3 or parts.any(part => part.is_empty()) {
+    fail Mistake { message: "expected 'scene NAME | WEATHER' or 'scene NAME | WEATHER | DATES'" }
+  }
+
+  name = parts[0]
+  if shoot.scenes.any(scene => unicode.name_key(scene.name) == unicode.name_key(name)) {
+    fail listed_twice(name)
+  }
+
+  suits = parse_suits(shoot, parts[1])
+  permit = parts.get(2).map(dates => dates.words().map(word => parse_span(word)))
+  Scene { name, suits, permit }
+}
+
+fn parse_suits(shoot: Shoot, text: Str) -> List<Weather> {
+  if text == "any" {
+    return List<Weather>.filled_by(shoot.weather_names.size, weather => weather)
+  }
+
+  var suits = List<Weather>()
+  for name in text.words() {
+    weather = parse_weather(shoot, name)
+    if suits.has(weather) { fail listed_twice(name) }
+    suits.push(weather)
+  }
+
+  suits
+}
+
+fn parse_weather(shoot: Shoot, name: Str) -> Weather {
+  shoot.weather_names.find_where(known => known == name)
+    else fail Mistake { message: "'{name}' isn't on the 'weather' line" }
+}
+
+fn parse_span(text: Str) -> Span {
+  (first, last) = text.cut_text("..")
+  span = Span { first: parse_date(first), last: parse_date(last else first) }
+  if span.last < span.first { fail Mistake { message: "'{text}' ends before it starts" } }
+  span
+}
+
+fn parse_date(text: Str) -> Date {
+  Date.parse(text)
+    else fail Mistake { message: "expected a date such as 2027-05-03, but found '{text}'" }
+}
+
+fn listed_twice(item: Str) -> Mistake { Mistake { message: "'{item}' is listed twice" } }

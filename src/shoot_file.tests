@@ -1,0 +1,82 @@
+import ./samples { may }
+
+const valid = """
+  # Days may come in any order.
+  weather sun cloud rain
+
+  day 2027-05-04  rain 2/3  sun 1/3
+  day\t2027-05-03  sun 50%  cloud 37.5%  rain 12.5%
+  spare 2027-05-05  cloud 100%
+  scene Harbor  chase #2 | cloud sun | 2027-05-01..2027-05-03 2027-05-05
+  scene Café | any
+  """
+
+test "every part of the format is read" {
+  shoot = parse(each(valid, "\u{feff}{valid}", valid.replace("\n", "\r\n")))
+  expect shoot.weather_names == ["sun", "cloud", "rain"]
+  expect shoot.days.map(day => "{day.date} {day.weights}")
+    == ["2027-05-03 [4, 3, 1]", "2027-05-04 [1, 0, 2]"]
+  expect shoot.spare_days.map(day => day.date) == [may(5)]
+  permit: List<Span> = [Span { first: may(1), last: may(3) }, Span { first: may(5), last: may(5) }]
+  expect shoot.scenes == [
+    Scene { name: "Harbor chase #2", suits: [1, 0], permit },
+    Scene { name: "Café", suits: [0, 1, 2], permit: none },
+  ]
+}
+
+fn complaint(text: Str) -> Text {
+  _ = parse(text) catch e { return e.describe() }
+  "accepted"
+}
+
+const bad_lines: List<(Text, Text)> = [
+  ("shoot Pier", "expected weather, day, spare or scene, but found 'shoot'"),
+  ("weather fog", "the kinds of weather are already listed"),
+  ("day 2027-02-30 sun 100%", "expected a date such as 2027-05-03, but found '2027-02-30'"),
+  ("day 2027-05-05 sun 100%", "'2027-05-05' is listed twice"),
+  ("spare 2027-05-03 sun 100%", "'2027-05-03' is listed twice"),
+  ("day 2027-05-06 sun 50% sun 50%", "'sun' is listed twice"),
+  ("day 2027-05-06 fog 100%", "'fog' isn't on the 'weather' line"),
+  ("day 2027-05-06 sun 60% rain", "expected a chance after 'rain'"),
+  ("day 2027-05-06 sun 60", "expected a chance such as 60% or 1/3, but found '60'"),
+  ("day 2027-05-06 sun 60% rain 41%", "the chances add up to more than 100%"),
+  ("day 2027-05-06 sun 2/3 rain 33%", "the chances fall short of 100% by 0.33%"),
+  ("day 2027-05-06", "the chances fall short of 100% by 100%"),
+  ("scene Pier", "expected 'scene NAME | WEATHER' or 'scene NAME | WEATHER | DATES'"),
+  ("scene Pier | sun |", "expected 'scene NAME | WEATHER' or 'scene NAME | WEATHER | DATES'"),
+  ("scene CAFÉ | sun", "'CAFÉ' is listed twice"),
+  ("scene Pier | sun sun", "'sun' is listed twice"),
+  ("scene Pier | sun | 2027-05-04..2027-05-03", "'2027-05-04..2027-05-03' ends before it starts"),
+  ("scene Pier | sun | 2027-05-04..", "expected a date such as 2027-05-03, but found ''"),
+  ("scene Pier\u{1b}[2J | sun", "there's a control character in this line"),
+]
+
+test "a mistake is reported with its line" {
+  for (line, message) in bad_lines { expect complaint("{valid}\n{line}") == "line 9: {message}" }
+}
+
+test "a shoot needs weather, days and scenes" {
+  expect complaint("weather") == "line 1: expected kinds of weather, such as: sun rain"
+  expect complaint("weather sun sun") == "line 1: 'sun' is listed twice"
+  expect complaint("weather any") == "line 1: 'any' can't be the name of a kind of weather"
+  expect complaint("") == "no days are listed"
+  expect complaint("weather sun\nday 2027-05-03 sun 100%") == "no scenes are listed"
+}
+
+test "'any' can't come before the weather is listed, when it would suit none" {
+  expect complaint("scene Attic | any\n{valid}") == "line 1: the 'weather' line has to come first"
+}
+
+test "twenty scenes are accepted, and no more" {
+  text = valid + List.filled_by(18, n => "\nscene {n} | sun").join("")
+  expect complaint(text) == "accepted"
+  expect complaint("{text}\nscene Last | sun") == "line 27: at most 20 scenes can be planned"
+}
+
+test "a damaged file is refused, or has its days in order" (position: u16, new_byte: u8?) {
+  var input = copy valid.bytes
+  index = Int(position) % input.size
+  if new_byte is some(byte) { input[index] = byte } else { input.truncate(index) }
+  shoot = parse(input.utf8_lossy()) catch _ { return }
+  for day in 1..shoot.days.size { expect shoot.days[day - 1].date < shoot.days[day].date }
+}

@@ -33,6 +33,15 @@ pub fn Day.total_weight(self) -> Nat {
   total
 }
 
+pub fn Day.possible_weather(self) -> List<Weather> {
+  var possible = List<Weather>()
+  for weather, weight in @weights {
+    if not weight.is_zero() { possible.push(weather) }
+  }
+
+  possible
+}
+
 pub fn Scene.is_permitted(self, date: Date) -> Bool {
   spans = @permit else return true
   spans.any(span => span.first <= date and date <= span.last)

@@ -13,6 +13,23 @@ const two_days_report = """
   2 scenes in 2 days, Mon 2027-05-03 to Tue 2027-05-04
   Chance of finishing: 73.33% (exactly 11/15)
 
+  SCENES
+     Scene         Weather  Permit
+  A  Harbor chase  sun      2027-05-03..2027-05-04
+  B  Kitchen       any      not needed
+
+  DECISION SHEET
+  Each morning, find the row for the scenes that are left, and shoot the one
+  under that day's weather. The chance is that of finishing, before the weather
+  is known. "lost" means that the shoot can no longer be finished.
+
+  Mon 2027-05-03  chance  sun  rain
+  AB              73.33%  A    B
+
+  Tue 2027-05-04  chance  sun  rain
+  A               33.33%  A    lost
+  B                 100%  B    B
+
   """
 
 fn with_tool(commands: fn()) {

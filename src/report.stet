@@ -1,15 +1,24 @@
 // The words and tables that the command prints.
 import time { Date }
+import unicode
 import zone
 import ./plan { Plan }
-import ./shoot { Day, Scene, Shoot }
+import ./scene_set { SceneId }
+import ./sheet { Call, Page }
+import ./shoot { Day, Scene, Shoot, Span }
 
 pub fn render(shoot: Shoot) -> Text {
   require not shoot.days.is_empty()
 
   plan = Plan(shoot)
   var sections: List<Text> = [summary(plan)]
-  if plan.chance().is_zero() { sections.push(obstacles(shoot)) }
+  if plan.chance().is_zero() {
+    sections.push(obstacles(shoot))
+  } else {
+    sections.push(scene_key(shoot))
+    sections.push(decision_sheet(plan))
+  }
+
   sections.join("\n")
 }
 
@@ -43,6 +52,60 @@ fn obstacles(shoot: Shoot) -> Text {
 
 fn might_be_shot(scene: Scene, day: Day) -> Bool {
   day.possible_weather().any(weather => scene.allows(day.date, weather))
+}
+
+fn scene_key(shoot: Shoot) -> Text {
+  var rows: List<List<Text>> = [["", "Scene", "Weather", "Permit"]]
+  for id, scene in shoot.scenes {
+    weather: Text = if scene.suits.size == shoot.weather_names.size {
+      "any"
+    } else {
+      scene.suits.map(kind => shoot.weather_names[kind]).join(" ")
+    }
+
+    permit = scene.permit.map(spans => spans.map(span_text).join(" ")) else "not needed"
+    rows.push([letter(id), scene.name, weather, permit])
+  }
+
+  "SCENES\n{unicode.format_table(rows, [])}"
+}
+
+const sheet_heading = """
+  DECISION SHEET
+  Each morning, find the row for the scenes that are left, and shoot the one
+  under that day's weather. The chance is that of finishing, before the weather
+  is known. "lost" means that the shoot can no longer be finished.
+
+  """
+
+fn decision_sheet(plan: Plan) -> Text {
+  tables = sheet.pages(plan).map(page => page_table(plan.shoot, page))
+  "{sheet_heading}\n{tables.join("\n")}"
+}
+
+fn page_table(shoot: Shoot, page: Page) -> Text {
+  headings: List<Text> = [long_date(shoot.days[page.day].date), "chance"]
+  var rows: List<List<Text>> = [headings + page.weather.map(kind => shoot.weather_names[kind])]
+  for row in page.rows {
+    cells: List<Text> = [row.left.list().map(letter).join(""), row.chance.percent()]
+    rows.push(cells + row.calls.map(call_text))
+  }
+
+  unicode.format_table(rows, [:left, :right])
+}
+
+fn call_text(call: Call) -> Text {
+  match call {
+    :shoot(scene) => letter(scene)
+    :wait => "wait"
+    :lost => "lost"
+  }
+}
+
+fn letter(scene: SceneId) -> Text { "{Char(u8('A' + scene))}" }
+
+fn span_text(span: Span) -> Text {
+  if span.first == span.last { "{span.first}" } else { "{span.first}..{span.last}" }
 }
 
 fn long_date(date: Date) -> Text { zone.format("%a %F", date.start_of_day()) }

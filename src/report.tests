@@ -1,3 +1,4 @@
+import ./samples { Sample, may, weather_names }
 import ./shoot_file
 
 const calendar = """
@@ -25,4 +26,51 @@ test "a tiny chance isn't called impossible" {
   text = report_on("day 2027-05-05 sun 99.999% snow 0.001%\nscene Sled | snow")
   expect text.contains("Chance of finishing: <0.01% (exactly 1/100000)\n")
   expect not text.contains("IMPOSSIBLE")
+}
+
+// Reads a printed sheet as its user would. The keys are a date, the scenes left and a heading.
+fn read_sheet(text: Str) -> Map<Text, Text> {
+  var cells = Map<Text, Text>()
+  (_, some(after_heading)) = text.cut_text("{sheet_heading}\n") else return cells
+  for block in after_heading.split_text("\n\n") {
+    lines = block.lines().map(line => line.words().list())
+    for row in lines[1..] {
+      for column in 1..row.size {
+        cells["{lines[0][1]} {row[0]} {lines[0][column + 1]}"] = row[column]
+      }
+    }
+  }
+
+  cells
+}
+
+// Follows the sheet through every run of weather, checking each call and each printed chance.
+// Returns how many rolls of a die finish.
+fn follow(sample: Sample, cells: Map<Text, Text>, day: Int, left: Str) -> Int {
+  if left.is_empty() { return 6.pow(sample.days.size - day) }
+  row = "{may(sample.days[day].date)} {left}"
+  var rolls = 0
+  for weather, sixths in sample.days[day].sixths {
+    if sixths == 0 { continue }
+    call = cells.get("{row} {weather_names[weather]}") else panic("the sheet has no row for {row}")
+    if call == "lost" { continue }
+    allowed = left.bytes.filter(scene => sample.allows(scene - 'A', day, weather))
+    expect if call == "wait" { allowed.is_empty() } else { call.size == 1 and allowed.has(call[0]) }
+    rolls += sixths * follow(sample, cells, day + 1, left.replace(call, ""))
+  }
+
+  expect cells.get("{row} chance") == sample.chance_of_rolls(rolls * 6.pow(day)).percent()
+  rolls
+}
+
+test "following the printed sheet is legal, and finishes with the best chance" (seed: u64) {
+  sample = Sample(seed)
+  if sample.scenes.is_empty() { return }  // The command refuses a shoot with no scenes.
+  best = sample.best_chance()
+  text = render(sample.shoot())
+  expect text.contains("(exactly {best.fraction()})")
+  expect text.contains("IMPOSSIBLE") == best.is_zero()
+  cells = read_sheet(text)
+  rolls = if cells.is_empty() { 0 } else { follow(sample, cells, 0, "ABCD"[..sample.scenes.size]) }
+  expect sample.chance_of_rolls(rolls) == best
 }

@@ -18,6 +18,13 @@ const two_days_report = """
   A  Harbor chase  sun      2027-05-03..2027-05-04
   B  Kitchen       any      not needed
 
+  VALUE OF AN EXTRA DAY OR A LONGER PERMIT
+  Change                        Date            Chance   Gain  Exact gain
+  Extra day, with permit for A  Wed 2027-05-05  82.22%  8.89%  4/45
+  Extra day                     Wed 2027-05-05  73.33%     0%  0
+  Each line is one change on its own, so the gains can't be added together.
+  No spare day is listed, so an extra day has the last day's forecast.
+
   DECISION SHEET
   Each morning, find the row for the scenes that are left, and shoot the one
   under that day's weather. The chance is that of finishing, before the weather

@@ -2,6 +2,7 @@
 import time { Date }
 import unicode
 import zone
+import ./extensions { Extension }
 import ./plan { Plan }
 import ./scene_set { SceneId }
 import ./sheet { Call, Page }
@@ -12,13 +13,11 @@ pub fn render(shoot: Shoot) -> Text {
 
   plan = Plan(shoot)
   var sections: List<Text> = [summary(plan)]
-  if plan.chance().is_zero() {
-    sections.push(obstacles(shoot))
-  } else {
-    sections.push(scene_key(shoot))
-    sections.push(decision_sheet(plan))
-  }
-
+  is_possible = not plan.chance().is_zero()
+  if not is_possible { sections.push(obstacles(shoot)) }
+  sections.push(scene_key(shoot))
+  sections.push(value_table(plan))
+  if is_possible { sections.push(decision_sheet(plan)) }
   sections.join("\n")
 }
 
@@ -70,6 +69,38 @@ fn scene_key(shoot: Shoot) -> Text {
   "SCENES\n{unicode.format_table(rows, [])}"
 }
 
+fn value_table(plan: Plan) -> Text {
+  var rows: List<List<Text>> = [["Change", "Date", "Chance", "Gain", "Exact gain"]]
+  for valuation in extensions.value_all(plan) {
+    (change, date) = describe(plan.shoot, valuation.extension)
+    gain = valuation.gain
+    rows.push([
+      change,
+      long_date(date),
+      valuation.chance.percent(),
+      gain.percent(),
+      gain.fraction(),
+    ])
+  }
+
+  var text = "VALUE OF AN EXTRA DAY OR A LONGER PERMIT\n"
+  text += unicode.format_table(rows, [:left, :left, :right, :right])
+  text += "Each line is one change on its own, so the gains can't be added together.\n"
+  if plan.shoot.spare_days.is_empty() {
+    text += "No spare day is listed, so an extra day has the last day's forecast.\n"
+  }
+
+  text
+}
+
+fn describe(shoot: Shoot, extension: Extension) -> (Text, Date) {
+  match extension {
+    :extra_day(day, carried) if carried.is_empty() => ("Extra day", day.date)
+    :extra_day(day, carried) => ("Extra day, with permit for {letters(carried)}", day.date)
+    :longer_permit(scene, date) => ("Permit for {shoot.scenes[scene].name}", date)
+  }
+}
+
 const sheet_heading = """
   DECISION SHEET
   Each morning, find the row for the scenes that are left, and shoot the one
@@ -87,7 +118,7 @@ fn page_table(shoot: Shoot, page: Page) -> Text {
   headings: List<Text> = [long_date(shoot.days[page.day].date), "chance"]
   var rows: List<List<Text>> = [headings + page.weather.map(kind => shoot.weather_names[kind])]
   for row in page.rows {
-    cells: List<Text> = [row.left.list().map(letter).join(""), row.chance.percent()]
+    cells: List<Text> = [letters(row.left.list()), row.chance.percent()]
     rows.push(cells + row.calls.map(call_text))
   }
 
@@ -103,6 +134,7 @@ fn call_text(call: Call) -> Text {
 }
 
 fn letter(scene: SceneId) -> Text { "{Char(u8('A' + scene))}" }
+fn letters(scenes: [SceneId]) -> Text { scenes.map(letter).join("") }
 
 fn span_text(span: Span) -> Text {
   if span.first == span.last { "{span.first}" } else { "{span.first}..{span.last}" }

@@ -22,6 +22,12 @@ test "an impossible shoot says what's in the way" {
   expect report_on(scenes).contains("(exactly 0)\n\nTHIS SHOOT IS IMPOSSIBLE\n{reason}\n")
 }
 
+test "an impossible shoot has no sheet, but shows what would rescue it" {
+  text = report_on("scene Pier | sun | 2027-05-02")
+  expect text.contains("Permit for Pier  Mon 2027-05-03  50.00%  50.00%  1/2\n")
+  expect not text.contains("DECISION SHEET")
+}
+
 test "a tiny chance isn't called impossible" {
   text = report_on("day 2027-05-05 sun 99.999% snow 0.001%\nscene Sled | snow")
   expect text.contains("Chance of finishing: <0.01% (exactly 1/100000)\n")

@@ -47,3 +47,9 @@ test "the chance is the best that an exhaustive search finds" (seed: u64) {
   sample = Sample(seed)
   expect Plan(sample.shoot()).chance() == sample.best_chance()
 }
+
+test "many generated shoots are neither impossible nor certain" {
+  chances = List.filled_by(100, seed => Plan(Sample(u64(seed)).shoot()).chance())
+  expect chances.count(chance => not chance.is_zero() and not chance.is_certain()) >= 40
+  expect chances.count(chance => chance.is_zero()) >= 5
+}

@@ -37,6 +37,9 @@ pub fn SceneSet.without(self, scene: SceneId) -> SceneSet {
 
 // The scenes that are left after a day on which this scene, or none, is shot.
 pub fn SceneSet.after(self, choice: SceneId?) -> SceneSet {
+  // **Never twice.** The scene that's shot is no longer left, and no other is dropped or put back.
+  claim every scene in 0..max_scenes { result.has(scene) == (@has(scene) and choice != scene) }
+
   if choice is some(scene) { @without(scene) } else { self }
 }
 

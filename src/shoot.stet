@@ -59,4 +59,8 @@ pub fn Scene.allows(self, date: Date, weather: Weather) -> Bool {
   @suits.has(weather) and @is_permitted(date)
 }
 
-pub fn Shoot.all_scenes(self) -> SceneSet { SceneSet.first(@scenes.size) }
+pub fn Shoot.all_scenes(self) -> SceneSet {
+  claim every scene in 0..max_scenes { result.has(scene) == (scene < @scenes.size) }
+
+  SceneSet.first(@scenes.size)
+}

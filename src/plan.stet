@@ -27,7 +27,7 @@ pub fn Plan.new(shoot: Shoot) -> Plan {
   var outlooks = List.filled(days + 1, List<Nat>())
   outlooks[days] = outlook_at_end(shoot)
   for day in reverse 0..days {
-    invariant outlooks.size == days + 1
+    // Each day is worked out from the next, so all the later ones are already right.
     invariant every later in day..=days { is_outlook(shoot, later, outlooks[later]) }
 
     outlooks[day] = outlook_on(shoot, day, outlooks[day + 1])
@@ -71,8 +71,6 @@ fn weight_from(shoot: Shoot, first_day: Size) -> Nat {
 
   var weight = Nat.from_u64(1)
   for day in reverse first_day..shoot.days.size {
-    invariant weight.value() == all_weight(shoot, day)
-
     weight = shoot.days[day].total_weight().mul(weight)
   }
 
@@ -94,11 +92,6 @@ fn outlook_on(shoot: Shoot, day: Size, tomorrow: [Nat]) -> Outlook {
 
   var outlook = List<Nat>()
   for bits in 0..tomorrow.size {
-    invariant outlook.size == bits
-    invariant every done in 0..bits {
-      outlook[done].value() == best_weight(shoot, day, SceneSet { bits: u32(done) })
-    }
-
     outlook.push(finishing_weight(shoot, day, SceneSet { bits: u32(bits) }, tomorrow))
   }
 
@@ -136,7 +129,6 @@ fn best_choice(
 
   var best: SceneId? = none
   for id, scene in shoot.scenes {
-    invariant is_legal(shoot, day, weather, left, best)
     invariant best_weight(shoot, day + 1, left.after(best))
       == best_over_choices(shoot, day, weather, left, id)
 

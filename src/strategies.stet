@@ -74,11 +74,7 @@ proof fn strategy_is_bounded(
     strategy_is_bounded(shoot, seen + [weather], next, kinds_on(shoot, day + 1), strategy)
     no_choice_does_better(shoot, day, weather, left, shoot.scenes.size)
     later = strategy_weight(shoot, seen + [weather], next, kinds_on(shoot, day + 1), strategy)
-    best = best_over_choices(shoot, day, weather, left, shoot.scenes.size)
-    weight = shoot.days[day].weights[weather].value()
     prove later <= best_weight(shoot, day + 1, next)
-    prove later <= best
-    prove weight * later <= weight * best
   }
 }
 

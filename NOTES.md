@@ -13,3 +13,13 @@
 4. No other way of choosing has a higher chance of finishing.
 5. The chance is exact: it's just what I get by following the sheet.
 6. An impossible shoot has a chance of exactly zero, and a possible one never does.
+
+## Other rules
+- Between choices with equal chances, shooting beats waiting. Then the scene that suits the fewest kinds of weather goes first, and then the one that's listed first.
+- The sheet has rows only for mornings that following it can reach. It stops once the shoot is finished or lost, and leaves out weather that has no chance that day. A crew that departs from it lists the remaining days and scenes, and runs the command again.
+- Percentages are rounded half up to two places, but only an exact 0 or 1 prints as 0% or 100%. Others print as <0.01% or >99.99%.
+- A gain is in percentage points, and the largest comes first.
+- A longer permit adds one shooting day: the nearest before or after one of the permit's ranges.
+- An extra day leaves the permits as they are. If some cover the shooting day before it but not the day itself, a second line values the day with those permits carried over.
+- An impossible shoot gets a reason and the values of extensions, but no sheet.
+- A shoot needs at least one day and one scene. A date or a scene's name that's listed twice is refused, and names that differ only in case are the same.

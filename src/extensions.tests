@@ -1,4 +1,4 @@
-import ./samples { Sample, SampleDay }
+import ./samples { Sample, SampleDay, date_number }
 import ./shoot_file
 
 // Friday, Saturday and Monday.
@@ -51,8 +51,10 @@ test "no day is offered after the calendar's last" {
 
 fn permit_also(edit sample: Sample, scene: Int, date: Date) {
   edit spans = sample.scenes[scene].permit else panic("the scene has a permit")
-  spans.push((date.day, date.day))
+  spans.push((date_number(date), date_number(date)))
 }
+
+fn day_after(day: SampleDay) -> SampleDay { SampleDay { ..day, date: day.date + 1 } }
 
 test "each valuation matches an exhaustive search of the changed shoot" (seed: u64) {
   sample = Sample(seed)
@@ -60,8 +62,9 @@ test "each valuation matches an exhaustive search of the changed shoot" (seed: u
     var changed = copy sample
     match valuation.extension {
       :extra_day(day, carried) => {
-        last = sample.days[sample.days.size - 1]
-        changed.days.push(SampleDay { ..last, date: last.date + 1 })
+        spare = sample.spare_days.first_where(listed => listed.date == date_number(day.date))
+        changed.days.push(spare else day_after(sample.days[sample.days.size - 1]))
+        changed.days.sort_by(listed => listed.date)
         for scene in carried { permit_also(edit changed, scene, day.date) }
       }
       :longer_permit(scene, date) => permit_also(edit changed, scene, date)

@@ -7,7 +7,7 @@ const outdoor = SampleScene { suits: [sun], permit: none }
 
 // Plans for days from 1 May on, each as likely to be sunny as wet.
 fn plan_for(day_count: Size, scenes: List<SampleScene>) -> Plan {
-  days = List.filled_by(day_count, day => SampleDay { date: day + 1, sixths: [3, 0, 3] })
+  days = List.filled_by(day_count, day => SampleDay { date: day + 1, faces: [3, 0, 3] })
   Plan(Sample { days, scenes }.shoot())
 }
 
@@ -25,7 +25,7 @@ test "a cover set is shot in the sun if its permit is about to end" {
 }
 
 test "a tie goes to the scene that suits the least weather, and then to the first listed" {
-  days = List.filled_by(4, day => SampleDay { date: day + 1, sixths: [6, 0, 0] })
+  days = List.filled_by(4, day => SampleDay { date: day + 1, faces: [6, 0, 0] })
   plan = Plan(Sample { days, scenes: [indoor, outdoor, outdoor] }.shoot())
   expect plan.chance().is_certain()
   expect plan.choice(0, sun, SceneSet.first(3)) == 1

@@ -1,4 +1,4 @@
-import ./samples { Sample, may, weather_names }
+import ./samples { Sample, calendar_date, weather_names }
 import ./shoot_file
 
 const calendar = """
@@ -53,19 +53,19 @@ fn read_sheet(text: Str) -> Map<Text, Text> {
 // Follows the sheet through every run of weather, checking each call and each printed chance.
 // Returns how many rolls of a die finish.
 fn follow(sample: Sample, cells: Map<Text, Text>, day: Int, left: Str) -> Int {
-  if left.is_empty() { return 6.pow(sample.days.size - day) }
-  row = "{may(sample.days[day].date)} {left}"
+  if left.is_empty() { return sample.all_rolls(day) }
+  row = "{calendar_date(sample.days[day].date)} {left}"
   var rolls = 0
-  for weather, sixths in sample.days[day].sixths {
-    if sixths == 0 { continue }
+  for weather, faces in sample.days[day].faces {
+    if faces == 0 { continue }
     call = cells.get("{row} {weather_names[weather]}") else panic("the sheet has no row for {row}")
     if call == "lost" { continue }
     allowed = left.bytes.filter(scene => sample.allows(scene - 'A', day, weather))
     expect if call == "wait" { allowed.is_empty() } else { call.size == 1 and allowed.has(call[0]) }
-    rolls += sixths * follow(sample, cells, day + 1, left.replace(call, ""))
+    rolls += faces * follow(sample, cells, day + 1, left.replace(call, ""))
   }
 
-  expect cells.get("{row} chance") == sample.chance_of_rolls(rolls * 6.pow(day)).percent()
+  expect cells.get("{row} chance") == sample.chance_of_rolls(day, rolls).percent()
   rolls
 }
 
@@ -73,10 +73,10 @@ test "following the printed sheet is legal, and finishes with the best chance" (
   sample = Sample(seed)
   if sample.scenes.is_empty() { return }  // The command refuses a shoot with no scenes.
   best = sample.best_chance()
-  text = render(sample.shoot())
+  text = render(shoot_file.parse(sample.file(seed)))
   expect text.contains("(exactly {best.fraction()})")
   expect text.contains("IMPOSSIBLE") == best.is_zero()
   cells = read_sheet(text)
   rolls = if cells.is_empty() { 0 } else { follow(sample, cells, 0, "ABCD"[..sample.scenes.size]) }
-  expect sample.chance_of_rolls(rolls) == best
+  expect sample.chance_of_rolls(0, rolls) == best
 }

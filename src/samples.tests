@@ -1,4 +1,4 @@
-// Small generated shoots, and a slow model of them that calls none of the program's logic.
+// Generated shoots, and a slow model of them that calls none of the program's logic.
 import big { Nat }
 import random
 import time { Date }
@@ -7,56 +7,130 @@ import ./shoot { Day, Scene, Shoot, Span, Weather }
 
 pub const weather_names: List<Text> = ["sun", "cloud", "rain"]
 
-// A day's chances are in sixths. Dates are days of May 2027.
-pub data SampleDay { date: Int, sixths: List<Int> }
+// A day's weather is the roll of a die, which has this many faces for each kind. Dates are numbered
+// as in `calendar_date`.
+pub data SampleDay { date: Int, faces: List<Int> }
 pub data SampleScene { suits: List<Weather>, permit: List<(Int, Int)>? }
-pub data Sample { days: List<SampleDay>, scenes: List<SampleScene> }
+
+pub data Sample {
+  days: List<SampleDay>,
+  spare_days: List<SampleDay> = [],
+  scenes: List<SampleScene>,
+}
 
 pub fn may(day: Int) -> Date { Date.of(2027, 5, day) else panic("May has that day") }
 
-// Draws up to four scenes and five days. Dates have gaps, and some weather has no chance.
+// Even a short sample runs into a new month and a new year.
+const date_zero = Date { year: 2027, month: 12, day: 28 }
+
+pub fn calendar_date(number: Int) -> Date {
+  date_zero.plus_days(number) else panic("a sample lasts a few weeks")
+}
+
+pub fn date_number(date: Date) -> Int { date.day_number() - date_zero.day_number() }
+
+// Draws up to four scenes and five days. Dates have gaps, and some weather has no chance. Spare
+// days come before the shoot, in its gaps and after it.
 pub fn Sample.new(seed: u64) -> Sample {
   var rng = random.new(seed), sample = Sample { days: [], scenes: [] }, date = 1
   scene_count = rng.below(5)
   for _ in 0..min(scene_count + rng.below(4), 5) {
     date += if rng.below(4) == 0 { 2 } else { 1 }
-    sun = rng.below(7)
-    cloud = rng.below(7 - sun)
-    sample.days.push(SampleDay { date, sixths: [sun, cloud, 6 - sun - cloud] })
+    sample.days.push(draw_day(edit rng, date))
   }
 
-  needs: List<List<Weather>> = [[0], [0], [0, 1], [0, 1], [1, 2], [2], [0, 1, 2], [0, 1, 2]]
-  for _ in 0..scene_count {
-    var spans = List<(Int, Int)>()
-    for _ in 0..rng.below(3) {
-      first = 1 + rng.below(date)
-      spans.push((first, first + rng.below(4)))
+  for _ in 0..scene_count { sample.scenes.push(draw_scene(edit rng, date)) }
+  for spare in 1..=date + 2 {
+    if sample.days.all(day => day.date != spare) and rng.below(3) == 0 {
+      sample.spare_days.push(draw_day(edit rng, spare))
     }
-
-    permit = if spans.is_empty() { none } else { some(spans) }
-    sample.scenes.push(SampleScene { suits: needs[rng.below(needs.size)], permit })
   }
 
   sample
 }
 
-pub fn Sample.shoot(self) -> Shoot {
-  days = @days.map(day => Day {
-    date: may(day.date),
-    weights: day.sixths.map(n => Nat.from_u64(u64(n))),
-  })
+fn draw_day(edit rng: random.Rng, date: Int) -> SampleDay {
+  sides = 6 + 2 * rng.below(3)
+  sun = rng.below(sides + 1)
+  cloud = rng.below(sides + 1 - sun)
+  SampleDay { date, faces: [sun, cloud, sides - sun - cloud] }
+}
 
+fn draw_scene(edit rng: random.Rng, last_date: Int) -> SampleScene {
+  var spans = List<(Int, Int)>()
+  for _ in 0..rng.below(3) {
+    first = 1 + rng.below(last_date)
+    spans.push((first, first + rng.below(4)))
+  }
+
+  needs: List<List<Weather>> = [[0], [0], [0, 1], [0, 1], [1, 2], [2], [0, 1, 2], [0, 1, 2]]
+  permit = if spans.is_empty() { none } else { some(spans) }
+  SampleScene { suits: needs[rng.below(needs.size)], permit }
+}
+
+// The shoot that the sample's file describes, made without the parser.
+pub fn Sample.shoot(self) -> Shoot {
   var scenes = List<Scene>()
   for id, scene in @scenes {
     permit = scene.permit.map(spans => spans.map(((first, last)) => Span {
-      first: may(first),
-      last: may(last),
+      first: calendar_date(first),
+      last: calendar_date(last),
     }))
 
     scenes.push(Scene { name: "Scene {id}", suits: scene.suits, permit })
   }
 
-  Shoot { weather_names, days, scenes }
+  Shoot { weather_names, days: @days.map(to_day), spare_days: @spare_days.map(to_day), scenes }
+}
+
+fn to_day(day: SampleDay) -> Day {
+  common = day.faces[0].gcd(day.faces[1]).gcd(day.faces[2])
+  weights = day.faces.map(faces => Nat.from_u64(u64(faces / common)))
+  Day { date: calendar_date(day.date), weights }
+}
+
+// Writes the sample as a file. The seed picks the order of the days, and how chances are spelled.
+pub fn Sample.file(self, seed: u64) -> Text {
+  var rng = random.new(seed), lines = List<Text>()
+  for day in @days { lines.push("day {day_text(edit rng, day)}") }
+  for day in @spare_days { lines.push("spare {day_text(edit rng, day)}") }
+  rng.shuffle(edit lines)
+  for id, scene in @scenes {
+    var line = "scene Scene {id} | {scene.weather_text()}"
+    if scene.permit_text() is some(dates) { line += " | {dates}" }
+    lines.push(line)
+  }
+
+  "weather {weather_names.join(" ")}\n{lines.join("\n")}"
+}
+
+fn day_text(edit rng: random.Rng, day: SampleDay) -> Text {
+  var chances = List<Text>()
+  sides = day.faces.sum()
+  for weather, faces in day.faces {
+    if faces == 0 and rng.below(2) == 0 { continue }
+    var spellings: List<Text> = ["{faces}/{sides}"]
+    tenths = 1000 * faces / sides
+    if 1000 * faces % sides == 0 { spellings.push("{tenths / 10}.{tenths % 10}%") }
+    if 100 * faces % sides == 0 { spellings.push("{tenths / 10}%") }
+    chances.push("{weather_names[weather]} {spellings[rng.below(spellings.size)]}")
+  }
+
+  rng.shuffle(edit chances)
+  "{calendar_date(day.date)} {chances.join(" ")}"
+}
+
+pub fn SampleScene.weather_text(self) -> Text {
+  if @suits == [0, 1, 2] { "any" } else { @suits.map(weather => weather_names[weather]).join(" ") }
+}
+
+pub fn SampleScene.permit_text(self) -> Text? {
+  @permit.map(spans => spans.map(((first, last)) => range_text(first, last)).join(" "))
+}
+
+fn range_text(first: Int, last: Int) -> Text {
+  if first == last { return "{calendar_date(first)}" }
+  "{calendar_date(first)}..{calendar_date(last)}"
 }
 
 pub fn Sample.allows(self, scene: Int, day: Int, weather: Weather) -> Bool {
@@ -65,14 +139,14 @@ pub fn Sample.allows(self, scene: Int, day: Int, weather: Weather) -> Bool {
   spans.any(((first, last)) => first <= @days[day].date <= last)
 }
 
-// Tries every choice in every run of weather, and counts the rolls of a die that finish.
+// Tries every choice in every run of weather, and counts the rolls of the dice that finish.
 fn Sample.best_rolls(self, day: Int, shot: [Int]) -> Int {
   if day == @days.size {
     return if shot.size == @scenes.size { 1 } else { 0 }
   }
 
   var total = 0
-  for weather, sixths in @days[day].sixths {
+  for weather, faces in @days[day].faces {
     var best = @best_rolls(day + 1, shot)
     for scene in 0..@scenes.size {
       if not shot.has(scene) and @allows(scene, day, weather) {
@@ -80,14 +154,19 @@ fn Sample.best_rolls(self, day: Int, shot: [Int]) -> Int {
       }
     }
 
-    total += sixths * best
+    total += faces * best
   }
 
   total
 }
 
-pub fn Sample.chance_of_rolls(self, rolls: Int) -> Chance {
-  Chance(Nat.from_u64(u64(rolls)), Nat.from_u64(6).pow(@days.size))
+// How many ways the dice can fall, from this day to the last.
+pub fn Sample.all_rolls(self, day: Int) -> Int {
+  if day == @days.size { 1 } else { @days[day].faces.sum() * @all_rolls(day + 1) }
 }
 
-pub fn Sample.best_chance(self) -> Chance { @chance_of_rolls(@best_rolls(0, [])) }
+pub fn Sample.chance_of_rolls(self, day: Int, rolls: Int) -> Chance {
+  Chance(Nat.from_u64(u64(rolls)), Nat.from_u64(u64(@all_rolls(day))))
+}
+
+pub fn Sample.best_chance(self) -> Chance { @chance_of_rolls(0, @best_rolls(0, [])) }

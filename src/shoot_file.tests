@@ -1,4 +1,4 @@
-import ./samples { may }
+import ./samples { Sample, may }
 
 const valid = """
   # Days may come in any order.
@@ -22,6 +22,15 @@ test "every part of the format is read" {
     Scene { name: "Harbor chase #2", suits: [1, 0], permit },
     Scene { name: "Café", suits: [0, 1, 2], permit: none },
   ]
+}
+
+test "a generated shoot is read back, however it's ordered and spelled" (seed: u64, style: u64) {
+  sample = Sample(seed)
+  if sample.scenes.is_empty() {
+    expect parse(sample.file(style)) fails Mistake { line_number: none, .. }
+  } else {
+    expect parse(sample.file(style)) == sample.shoot()
+  }
 }
 
 fn complaint(text: Str) -> Text {

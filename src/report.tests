@@ -1,11 +1,14 @@
-import ./samples { Sample, calendar_date, weather_names }
+import ./samples { Sample, SampleDay, calendar_date, weather_names }
 import ./shoot_file
+import ./chance { Chance }
 
 const calendar = """
   weather sun rain snow
   day 2027-05-03 sun 50% rain 50%
   day 2027-05-04 sun 50% rain 50%
   """
+
+const alphabet = "ABCDEFGHIJKLMNOPQRST"
 
 fn report_on(lines: Str) -> Text { render(shoot_file.parse("{calendar}\n{lines}")) }
 
@@ -77,6 +80,135 @@ test "following the printed sheet is legal, and finishes with the best chance" (
   expect text.contains("(exactly {best.fraction()})")
   expect text.contains("IMPOSSIBLE") == best.is_zero()
   cells = read_sheet(text)
-  rolls = if cells.is_empty() { 0 } else { follow(sample, cells, 0, "ABCD"[..sample.scenes.size]) }
+  rolls = if cells.is_empty() {
+    0
+  } else {
+    follow(sample, cells, 0, alphabet[..sample.scenes.size])
+  }
+
   expect sample.chance_of_rolls(0, rolls) == best
+}
+
+// The lines under a heading, with one space between words.
+fn read_section(text: Str, heading: Str) -> List<Text> {
+  (_, some(below)) = text.cut_text("\n{heading}\n") else panic("the report has no {heading}")
+  below.cut_text("\n\n").0.lines().map(line => line.words().list().join(" "))
+}
+
+fn dated(number: Int) -> Text {
+  weekdays = ["Tue", "Wed", "Thu", "Fri", "Sat", "Sun", "Mon"]
+  "{weekdays[number % 7]} {calendar_date(number)}"
+}
+
+// A line that the table of values should have, and the shoot after that change.
+data Offer { label: Text, date: Int, changed: Sample }
+
+// Walks along the calendar, to the first shooting day before or after a date.
+fn nearest_day(sample: Sample, date: Int, step: Int) -> Int? {
+  for distance in 1..=60 {
+    if sample.days.any(day => day.date == date + distance * step) { return date + distance * step }
+  }
+
+  none
+}
+
+fn with_permit(take sample: Sample, scene: Int, date: Int) -> Sample {
+  edit spans = sample.scenes[scene].permit else panic("the scene has a permit")
+  spans.push((date, date))
+  sample
+}
+
+fn extra_day_offers(sample: Sample) -> List<Offer> {
+  last = sample.days[sample.days.size - 1]
+  var offers = List<Offer>(), extras = copy sample.spare_days
+  if extras.is_empty() { extras.push(SampleDay { ..last, date: last.date + 1 }) }
+  for extra in extras {
+    date = extra.date
+    var changed = Sample { ..sample, days: (sample.days + [extra]).sorted_by(day => day.date) }
+    offers.push(Offer { label: "Extra day", date, changed })
+    previous = nearest_day(sample, date, -1) else continue
+    var carried = ""
+    for id, scene in sample.scenes {
+      if scene.is_permitted(date) or not scene.is_permitted(previous) { continue }
+      carried += alphabet[id..id + 1]
+      changed = with_permit(changed, id, date)
+    }
+
+    if carried.is_empty() { continue }
+    offers.push(Offer { label: "Extra day, with permit for {carried}", date, changed })
+  }
+
+  offers
+}
+
+fn permit_offers(sample: Sample) -> List<Offer> {
+  var offers = List<Offer>()
+  for id, scene in sample.scenes {
+    spans = scene.permit else continue
+    for date in sample.days.map(day => day.date) {
+      is_beside = spans.any(((first, last)) => {
+        nearest_day(sample, first, -1) == date or nearest_day(sample, last, 1) == date
+      })
+
+      if scene.is_permitted(date) or not is_beside { continue }
+      changed = with_permit(sample, id, date)
+      offers.push(Offer { label: "Permit for Scene {id}", date, changed })
+    }
+  }
+
+  offers
+}
+
+test "the report values every extension and no other, largest gain first" (seed: u64) {
+  sample = Sample(seed)
+  if sample.scenes.is_empty() { return }
+  best = sample.best_chance()
+  expected = (extra_day_offers(sample) + permit_offers(sample)).map(offer => {
+    chance = offer.changed.best_chance()
+    gain = chance.minus(best) else panic("an extension never does harm")
+    "{offer.label} {dated(offer.date)} {chance.percent()} {gain.percent()} {gain.fraction()}"
+  })
+
+  text = render(shoot_file.parse(sample.file(seed)))
+  lines = read_section(text, "VALUE OF AN EXTRA DAY OR A LONGER PERMIT")
+  footnotes = if sample.spare_days.is_empty() { 2 } else { 1 }
+  rows = lines[1..lines.size - footnotes]
+  expect rows.sorted() == expected.sorted()
+  gains = rows.map(row => Chance.parse(exact_gain(row)) else panic("a row ends with its gain"))
+  for row in 1..gains.size { expect not gains[row].is_above(gains[row - 1]) }
+}
+
+fn exact_gain(row: Str) -> Text {
+  (_, some(gain)) = row.cut_last(' ') else panic("a row has several columns")
+  if gain.has('/') { gain } else { "{gain}/1" }
+}
+
+test "the report gives the shoot's dates, and the scene that each letter stands for" (seed: u64) {
+  sample = Sample(seed)
+  if sample.scenes.is_empty() { return }
+  text = render(shoot_file.parse(sample.file(seed)))
+  dates = sample.days.map(day => dated(day.date))
+  expect text.lines()[0].ends_with(", {dates[0]} to {dates[dates.size - 1]}")
+  var key: List<Text> = ["Scene Weather Permit"]
+  for id, scene in sample.scenes {
+    permit = scene.permit_text() else "not needed"
+    key.push("{alphabet[id..id + 1]} Scene {id} {scene.weather_text()} {permit}")
+  }
+
+  expect read_section(text, "SCENES") == key
+}
+
+test "many generated shoots have several permits to lengthen, or one to carry into a gap" {
+  var several = 0, carried_into_gap = 0
+  for seed in 0..100 {
+    sample = Sample(u64(seed))
+    last = sample.days.last() else continue
+    if Set.of(permit_offers(sample).map(offer => offer.label)).size > 1 { several += 1 }
+    if extra_day_offers(sample).any(offer => offer.label.has(',') and offer.date < last.date) {
+      carried_into_gap += 1
+    }
+  }
+
+  expect several >= 25
+  expect carried_into_gap >= 5
 }

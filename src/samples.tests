@@ -133,10 +133,13 @@ fn range_text(first: Int, last: Int) -> Text {
   "{calendar_date(first)}..{calendar_date(last)}"
 }
 
+pub fn SampleScene.is_permitted(self, date: Int) -> Bool {
+  spans = @permit else return true
+  spans.any(((first, last)) => first <= date <= last)
+}
+
 pub fn Sample.allows(self, scene: Int, day: Int, weather: Weather) -> Bool {
-  if not @scenes[scene].suits.has(weather) { return false }
-  spans = @scenes[scene].permit else return true
-  spans.any(((first, last)) => first <= @days[day].date <= last)
+  @scenes[scene].suits.has(weather) and @scenes[scene].is_permitted(@days[day].date)
 }
 
 // Tries every choice in every run of weather, and counts the rolls of the dice that finish.

@@ -53,40 +53,60 @@ fn read_sheet(text: Str) -> Map<Text, Text> {
   cells
 }
 
+// The cells that haven't been looked up yet, and the rolls that finish from each row that has.
+data Walk { unread: Map<Text, Text>, rolls: Map<Text, Int> = Map() }
+
+fn Walk.look_up(edit self, row: Str, heading: Str) -> Text {
+  @unread.swap_remove("{row} {heading}") else panic("the sheet has no {heading} for {row}")
+}
+
 // Follows the sheet through every run of weather, checking each call and each printed chance.
-// Returns how many rolls of a die finish.
-fn follow(sample: Sample, cells: Map<Text, Text>, day: Int, left: Str) -> Int {
+// Returns how many rolls of the dice finish.
+fn Walk.follow(edit self, sample: Sample, day: Int, left: Str) -> Int {
   if left.is_empty() { return sample.all_rolls(day) }
   row = "{calendar_date(sample.days[day].date)} {left}"
+  if @rolls.get(row) is some(known) { return known }
   var rolls = 0
   for weather, faces in sample.days[day].faces {
     if faces == 0 { continue }
-    call = cells.get("{row} {weather_names[weather]}") else panic("the sheet has no row for {row}")
+    call = @look_up(row, weather_names[weather])
     if call == "lost" { continue }
     allowed = left.bytes.filter(scene => sample.allows(scene - 'A', day, weather))
     expect if call == "wait" { allowed.is_empty() } else { call.size == 1 and allowed.has(call[0]) }
-    rolls += faces * follow(sample, cells, day + 1, left.replace(call, ""))
+    rolls += faces * @follow(sample, day + 1, left.replace(call, ""))
   }
 
-  expect cells.get("{row} chance") == sample.chance_of_rolls(day, rolls).percent()
+  printed_chance = @look_up(row, "chance")
+  expect printed_chance == sample.chance_of_rolls(day, rolls).percent()
+  @rolls[row] = rolls
   rolls
 }
 
 test "following the printed sheet is legal, and finishes with the best chance" (seed: u64) {
-  sample = Sample(seed)
+  sample = each(Sample(seed), Sample.long(seed))
   if sample.scenes.is_empty() { return }  // The command refuses a shoot with no scenes.
   best = sample.best_chance()
   text = render(shoot_file.parse(sample.file(seed)))
-  expect text.contains("(exactly {best.fraction()})")
+  expect text.lines()[1] == "Chance of finishing: {best.percent()} (exactly {best.fraction()})"
   expect text.contains("IMPOSSIBLE") == best.is_zero()
-  cells = read_sheet(text)
-  rolls = if cells.is_empty() {
-    0
-  } else {
-    follow(sample, cells, 0, alphabet[..sample.scenes.size])
-  }
-
+  var walk = Walk { unread: read_sheet(text) }
+  rolls = if best.is_zero() { 0 } else { walk.follow(sample, 0, alphabet[..sample.scenes.size]) }
   expect sample.chance_of_rolls(0, rolls) == best
+  expect walk.unread.is_empty()  // The sheet has nothing that a crew couldn't reach.
+}
+
+test "many long generated shoots need a sheet of more than ten days" {
+  sizes = List.filled_by(40, seed => sheet.pages(Plan(Sample.long(u64(seed)).shoot())).size)
+  expect sizes.count(size => size > 10) >= 10
+}
+
+test "a year's wait for sun has a call for every morning" {
+  days = List.filled_by(366, date => "day {calendar_date(date)} sun 1/100 rain 99/100\n")
+  cells = read_sheet(render(shoot_file.parse("weather sun rain\n{days.join("")}scene Beach | sun")))
+  for date in 0..days.size {
+    expect cells.get("{calendar_date(date)} A sun") == "A"
+    expect cells.get("{calendar_date(date)} A rain") == if date == 365 { "lost" } else { "wait" }
+  }
 }
 
 // The lines under a heading, with one space between words.
@@ -160,7 +180,7 @@ fn permit_offers(sample: Sample) -> List<Offer> {
 }
 
 test "the report values every extension and no other, largest gain first" (seed: u64) {
-  sample = Sample(seed)
+  sample = each(Sample(seed), Sample.long(seed))
   if sample.scenes.is_empty() { return }
   best = sample.best_chance()
   expected = (extra_day_offers(sample) + permit_offers(sample)).map(offer => {

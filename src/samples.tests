@@ -29,12 +29,27 @@ pub fn calendar_date(number: Int) -> Date {
 
 pub fn date_number(date: Date) -> Int { date.day_number() - date_zero.day_number() }
 
-// Draws up to four scenes and five days. Dates have gaps, and some weather has no chance. Spare
-// days come before the shoot, in its gaps and after it.
+// Draws up to four scenes and five days.
 pub fn Sample.new(seed: u64) -> Sample {
-  var rng = random.new(seed), sample = Sample { days: [], scenes: [] }, date = 1
+  var rng = random.new(seed)
   scene_count = rng.below(5)
-  for _ in 0..min(scene_count + rng.below(4), 5) {
+  day_count = min(scene_count + rng.below(4), 5)
+  draw_sample(edit rng, scene_count, day_count)
+}
+
+// Draws up to six scenes, and 8 to 17 days. With more, the rolls wouldn't fit in an Int.
+pub fn Sample.long(seed: u64) -> Sample {
+  var rng = random.new(seed)
+  scene_count = 1 + rng.below(6)
+  day_count = 8 + rng.below(10)
+  draw_sample(edit rng, scene_count, day_count)
+}
+
+// Dates have gaps, and some weather has no chance. Spare days come before the shoot, in its gaps
+// and after it.
+fn draw_sample(edit rng: random.Rng, scene_count: Int, day_count: Int) -> Sample {
+  var sample = Sample { days: [], scenes: [] }, date = 1
+  for _ in 0..day_count {
     date += if rng.below(4) == 0 { 2 } else { 1 }
     sample.days.push(draw_day(edit rng, date))
   }
@@ -142,24 +157,29 @@ pub fn Sample.allows(self, scene: Int, day: Int, weather: Weather) -> Bool {
   @scenes[scene].suits.has(weather) and @scenes[scene].is_permitted(@days[day].date)
 }
 
+// The rolls that finish, by the day and the scenes that have been shot.
+type Solved = Map<(Int, List<Int>), Int>
+
 // Tries every choice in every run of weather, and counts the rolls of the dice that finish.
-fn Sample.best_rolls(self, day: Int, shot: [Int]) -> Int {
+fn Sample.best_rolls(self, day: Int, shot: List<Int>, edit solved: Solved) -> Int {
   if day == @days.size {
     return if shot.size == @scenes.size { 1 } else { 0 }
   }
 
+  if solved.get((day, shot)) is some(rolls) { return rolls }
   var total = 0
   for weather, faces in @days[day].faces {
-    var best = @best_rolls(day + 1, shot)
+    var best = @best_rolls(day + 1, shot, edit solved)
     for scene in 0..@scenes.size {
       if not shot.has(scene) and @allows(scene, day, weather) {
-        best = max(best, @best_rolls(day + 1, shot + [scene]))
+        best = max(best, @best_rolls(day + 1, (shot + [scene]).sorted(), edit solved))
       }
     }
 
     total += faces * best
   }
 
+  solved[(day, shot)] = total
   total
 }
 
@@ -172,4 +192,7 @@ pub fn Sample.chance_of_rolls(self, day: Int, rolls: Int) -> Chance {
   Chance(Nat.from_u64(u64(rolls)), Nat.from_u64(u64(@all_rolls(day))))
 }
 
-pub fn Sample.best_chance(self) -> Chance { @chance_of_rolls(0, @best_rolls(0, [])) }
+pub fn Sample.best_chance(self) -> Chance {
+  var solved: Solved = Map()
+  @chance_of_rolls(0, @best_rolls(0, [], edit solved))
+}

@@ -6,9 +6,11 @@ expect_line() {
   grep -q -- "$1" out || { echo "expected '$1', but got: $(head -40 out)"; exit 1; }
 }
 
-"$PROGRAM" < "$(dirname "$0")/../examples/lighthouse.shoot" > out
+examples="$(dirname "$0")/../examples"
+"$PROGRAM" < "$examples/lighthouse.shoot" > out
 expect_line '^Chance of finishing: 82.55% (exactly 66041232269669/80000000000000)$'
 expect_line '^Extra day  *Sun 2027-05-09  85.72%  3.17%  25363986766971/800000000000000$'
+diff "$examples/lighthouse.report" out
 
 # Twenty scenes need twenty sunny days, which is 1 run of weather in 2^20. An extra day makes that
 # 22 in 2^21.
@@ -20,3 +22,5 @@ done >> largest
 "$PROGRAM" largest > out
 expect_line '^Chance of finishing: <0.01% (exactly 1/1048576)$'
 expect_line '^Extra day .* 5/524288$'
+expect_line '^ABCDEFGHIJKLMNOPQRST  *<0.01%  A  *lost$'
+expect_line '^T  *50.00%  T  *lost$'

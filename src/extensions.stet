@@ -3,7 +3,7 @@ import time { Date }
 import ./chance { Chance }
 import ./plan { Plan }
 import ./scene_set { SceneId }
-import ./shoot { Day, Scene, Shoot, Span }
+import ./shoot { Day, Scene, Shoot, Span, has_date }
 
 // An extra day may come with some scenes' permits, carried over from the shooting day before it.
 pub type Extension =
@@ -27,6 +27,9 @@ pub fn value_all(plan: Plan) -> List<Valuation> {
 // If permits end with the shoot, neither a day nor a permit is worth anything without the other.
 // So a day is also valued together with the permits that stop just before it.
 fn extra_days(shoot: Shoot) -> List<Extension> {
+  proved require shoot.has_valid_calendar()
+  claim every extension in result { repeats_no_date(shoot, extension) }
+
   var extensions = List<Extension>()
   for day in days_on_offer(shoot) {
     extensions.push(:extra_day(day, []))
@@ -39,6 +42,9 @@ fn extra_days(shoot: Shoot) -> List<Extension> {
 
 // With no spare days listed, this offers the day after the last, with the last day's forecast.
 fn days_on_offer(shoot: Shoot) -> List<Day> {
+  proved require shoot.has_valid_calendar()
+  claim every day in result { not has_date(shoot.days, day.date) }
+
   if shoot.spare_days.is_empty()
       and shoot.days.last() is some(last)
       and last.date.plus_days(1) is some(date) {
@@ -59,6 +65,8 @@ fn permits_ending_before(shoot: Shoot, date: Date) -> List<SceneId> {
 }
 
 fn longer_permits(shoot: Shoot) -> List<Extension> {
+  claim every extension in result { extension is :longer_permit(_, _) }
+
   var extensions = List<Extension>()
   for id, scene in shoot.scenes {
     for date in dates_beside_permit(scene, shoot.days) { extensions.push(:longer_permit(id, date)) }
@@ -79,10 +87,18 @@ fn dates_beside_permit(scene: Scene, days: [Day]) -> List<Date> {
   dates.keys().filter(date => not scene.is_permitted(date)).sorted()
 }
 
+spec fn repeats_no_date(shoot: Shoot, extension: Extension) -> Bool {
+  if extension is :extra_day(day, _) { not has_date(shoot.days, day.date) } else { true }
+}
+
 fn extended(take shoot: Shoot, extension: Extension) -> Shoot {
+  proved require shoot.has_valid_calendar() and repeats_no_date(shoot, extension)
+  claim result.has_valid_calendar()
+
   match extension {
     :extra_day(extra, carried) => {
       shoot.days.insert(shoot.days.count(day => day.date < extra.date), extra)
+      shoot.spare_days.retain(spare => spare.date != extra.date)
       for scene in carried { add_to_permit(edit shoot.scenes[scene], extra.date) }
     }
     :longer_permit(scene, date) => add_to_permit(edit shoot.scenes[scene], date)

@@ -19,8 +19,12 @@ spec fn is_outlook(shoot: Shoot, day: Int, outlook: [Nat]) -> Bool {
 pub type Plan { pub readonly shoot: Shoot, outlooks: List<Outlook> }
   claim @outlooks.size == @shoot.days.size + 1
   claim every day, outlook in @outlooks { is_outlook(@shoot, day, outlook) }
+  // **No hindsight.** The days that are listed before a morning have all passed by then, and no
+  // date has two mornings.
+  claim @shoot.has_valid_calendar()
 
 pub fn Plan.new(shoot: Shoot) -> Plan {
+  proved require shoot.has_valid_calendar()
   claim identical(result.shoot, shoot)
 
   days = shoot.days.size

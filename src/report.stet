@@ -10,6 +10,7 @@ import ./shoot { Day, Scene, Shoot, Span }
 
 pub fn render(shoot: Shoot) -> Text {
   require not shoot.days.is_empty()
+  proved require shoot.has_valid_calendar()
 
   plan = Plan(shoot)
   var sections: List<Text> = [summary(plan)]

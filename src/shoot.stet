@@ -15,7 +15,7 @@ pub data Span { first: Date, last: Date }
 // A scene that needs no permit has none, and may be shot on any day.
 pub data Scene { name: Text, suits: List<Weather>, permit: List<Span>? }
 
-// The days are in date order. Spare days aren't part of the shoot, but could be added to it.
+// Spare days aren't part of the shoot, but could be added to it.
 pub data Shoot {
   weather_names: List<Text>,
   days: List<Day>,
@@ -24,6 +24,21 @@ pub data Shoot {
 }
 
 pub type Scenes = List<Scene> where it.size <= max_scenes
+
+// The days are in date order with none twice, and no spare day is one of them.
+pub spec fn Shoot.has_valid_calendar(self) -> Bool {
+  is_in_date_order(@days) and every spare in @spare_days { not has_date(@days, spare.date) }
+}
+
+pub spec fn is_in_date_order(days: [Day]) -> Bool {
+  every later in 0..days.size {
+    every earlier in 0..later { days[earlier].date < days[later].date }
+  }
+}
+
+pub spec fn has_date(days: [Day], date: Date) -> Bool {
+  any day in days { day.date == date }
+}
 
 pub fn Day.total_weight(self) -> Nat {
   claim result.value() == @weights.sum(weight => weight.value())

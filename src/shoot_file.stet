@@ -4,7 +4,7 @@ import time { Date }
 import unicode
 import ./chance { Chance, to_weights }
 import ./scene_set { max_scenes }
-import ./shoot { Day, Scene, Shoot, Span, Weather }
+import ./shoot { Day, Scene, Shoot, Span, Weather, has_date }
 
 // A mistake has no line number if it's about the whole file.
 pub data Mistake { line_number: Int? = none, message: Text }
@@ -14,8 +14,13 @@ pub fn Mistake.describe(self) -> Text {
 }
 
 pub fn parse(text: Str) -> Shoot {
+  // **Date order.** However the file lists its days, they come out in order, with none twice.
+  claim if succeeds { result.has_valid_calendar() }
+
   var shoot = Shoot { weather_names: [], days: [], scenes: [] }
   for index, line in text.trim_prefix("\u{feff}").lines() {
+    invariant has_distinct_dates(shoot)
+
     add_line(edit shoot, line) catch e { fail Mistake { ..e, line_number: index + 1 } }
   }
 
@@ -26,7 +31,14 @@ pub fn parse(text: Str) -> Shoot {
   shoot
 }
 
+spec fn has_distinct_dates(shoot: Shoot) -> Bool {
+  shoot.days.all_distinct(day => day.date)
+    and every spare in shoot.spare_days { not has_date(shoot.days, spare.date) }
+}
+
 fn add_line(edit shoot: Shoot, raw_line: Str) {
+  claim if has_distinct_dates(old shoot) { has_distinct_dates(shoot) }
+
   line = raw_line.words().list().join(" ")
   if line.is_empty() or line.starts_with("#") { return }
   if line.char_list().any(char => char.is_unsafe_to_print()) {
@@ -69,6 +81,10 @@ fn parse_weather_names(text: Str) -> List<Text> {
 
 // Reads "2027-05-03 sun 60% rain 40%".
 fn parse_day(shoot: Shoot, text: Str) -> Day {
+  claim if succeeds {
+    not has_date(shoot.days, result.date) and not has_date(shoot.spare_days, result.date)
+  }
+
   (date_text, forecast) = text.cut(' ')
   date = parse_date(date_text)
   if shoot.days.any(day => day.date == date) or shoot.spare_days.any(day => day.date == date) {

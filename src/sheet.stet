@@ -1,9 +1,10 @@
 // The decision sheet: the plan's choices, for just the mornings that following it can lead to.
 import ./chance { Chance }
-import ./optimal { best_weight, is_legal }
+import ./optimal { best_over_choices, best_weight, is_legal }
 import ./plan { Plan }
 import ./scene_set { SceneId, SceneSet }
-import ./shoot { Weather }
+import ./shoot { Shoot, Weather }
+import ./strategies { no_choice_does_better }
 
 // A shoot is lost once no choice and no weather can finish it.
 pub type Call = shoot(SceneId) | wait | lost
@@ -14,6 +15,21 @@ pub data Row { left: SceneSet, chance: Chance, calls: List<Call> }
 
 // A page leaves out the weather that has no chance on its day.
 pub data Page { day: Size, weather: List<Weather>, rows: List<Row> }
+
+// **The best call.** It's legal, and no legal choice leaves a higher chance of finishing. It's
+// "lost" just when no legal choice leaves any chance.
+spec fn is_best_call(shoot: Shoot, day: Int, weather: Weather, left: SceneSet, call: Call) -> Bool {
+  chosen: SceneId? = if call is :shoot(scene) { scene } else { none }
+  worth = if call is :lost { 0 } else { best_weight(shoot, day + 1, left.after(chosen)) }
+  is_legal(shoot, day, weather, left, chosen)
+    and (call is :lost or worth > 0)
+    and best_weight(shoot, day + 1, left) <= worth
+    and every other in 0..shoot.scenes.size {
+      if is_legal(shoot, day, weather, left, other) {
+        best_weight(shoot, day + 1, left.without(other)) <= worth
+      }
+    }
+}
 
 // Returns a page for each day on which there may still be scenes to shoot.
 pub fn pages(plan: Plan) -> List<Page> {
@@ -43,7 +59,10 @@ fn call_for(plan: Plan, day: Size, weather: Weather, left: SceneSet) -> Call {
   claim (result is :lost)
     == (best_weight(plan.shoot, day + 1, left.after(plan.choice(day, weather, left))) == 0)
 
+  claim is_best_call(plan.shoot, day, weather, left, result)
+
   choice = plan.choice(day, weather, left)
+  proof no_choice_does_better(plan.shoot, day, weather, left, plan.shoot.scenes.size)
   if plan.chance_from(day + 1, left.after(choice)).is_zero() { return :lost }
   if choice is some(scene) { :shoot(scene) } else { :wait }
 }

@@ -78,7 +78,7 @@ proof fn strategy_is_bounded(
   }
 }
 
-proof fn no_choice_does_better(
+pub proof fn no_choice_does_better(
   shoot: Shoot,
   day: Int,
   weather: Weather,

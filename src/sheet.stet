@@ -1,9 +1,12 @@
 // The decision sheet: the plan's choices, for just the mornings that following it can lead to.
 import ./chance { Chance }
-import ./optimal { best_over_choices, best_weight, is_legal }
+import ./optimal { best_weight, is_legal }
 import ./plan { Plan }
 import ./scene_set { SceneId, SceneSet }
-import ./shoot { Shoot, Weather }
+import ./sheet_rules {
+  guides, is_best_call, is_reached, is_right_page, is_right_row, leads_to, may_lead_to,
+}
+import ./shoot { Weather }
 import ./strategies { no_choice_does_better }
 
 // A shoot is lost once no choice and no weather can finish it.
@@ -16,38 +19,57 @@ pub data Row { left: SceneSet, chance: Chance, calls: List<Call> }
 // A page leaves out the weather that has no chance on its day.
 pub data Page { day: Size, weather: List<Weather>, rows: List<Row> }
 
-// **The best call.** It's legal, and no legal choice leaves a higher chance of finishing. It's
-// "lost" just when no legal choice leaves any chance.
-spec fn is_best_call(shoot: Shoot, day: Int, weather: Weather, left: SceneSet, call: Call) -> Bool {
-  chosen: SceneId? = if call is :shoot(scene) { scene } else { none }
-  worth = if call is :lost { 0 } else { best_weight(shoot, day + 1, left.after(chosen)) }
-  is_legal(shoot, day, weather, left, chosen)
-    and (call is :lost or worth > 0)
-    and best_weight(shoot, day + 1, left) <= worth
-    and every other in 0..shoot.scenes.size {
-      if is_legal(shoot, day, weather, left, other) {
-        best_weight(shoot, day + 1, left.without(other)) <= worth
-      }
-    }
-}
-
 // Returns a page for each day on which there may still be scenes to shoot.
 pub fn pages(plan: Plan) -> List<Page> {
+  // **Right throughout.** Each row has its exact chance, and a best call for any weather that can
+  // happen on its day.
+  claim every day, page in result { is_right_page(plan.shoot, day, page) }
+
+  // **No morning left out.** Wherever the sheet leads a crew that hasn't finished, it has a row.
+  claim every day in 0..min(result.size + 1, plan.shoot.days.size) {
+    every left: SceneSet {
+      if is_reached(plan.shoot, result, day, left) { guides(result, day, left) }
+    }
+  }
+
   var sheet = List<Page>(), reached = Set.of([plan.shoot.all_scenes()])
   for day in 0..plan.shoot.days.size {
+    invariant sheet.size == day
+    invariant every earlier, page in sheet { is_right_page(plan.shoot, earlier, page) }
+    invariant every left: SceneSet {
+      if is_reached(plan.shoot, sheet, day, left) { reached.has(left) }
+    }
+
+    invariant every earlier in 0..day {
+      every left: SceneSet {
+        if is_reached(plan.shoot, sheet, earlier, left) { guides(sheet, earlier, left) }
+      }
+    }
+
     reached.retain(left => not left.is_empty())
     if reached.is_empty() { break }
-    weather = plan.shoot.days[day].possible_weather()
-    rows =
-      reached.keys().sorted_by(left => left.list()).map(left => row_for(plan, day, weather, left))
-    reached = next_mornings(rows)
-    sheet.push(Page { day, weather, rows })
+    page = page_for(plan, day, reached)
+    reached = next_mornings(page.rows)
+    sheet.push(page)
   }
 
   sheet
 }
 
+fn page_for(plan: Plan, day: Size, reached: Set<SceneSet>) -> Page {
+  claim is_right_page(plan.shoot, day, result)
+  claim every left in reached {
+    any row in result.rows { row.left == left }
+  }
+
+  weather = plan.shoot.days[day].possible_weather()
+  in_order = reached.keys().sorted_by(left => left.list())
+  Page { day, weather, rows: in_order.map(left => row_for(plan, day, weather, left)) }
+}
+
 fn row_for(plan: Plan, day: Size, weather: [Weather], left: SceneSet) -> Row {
+  claim result.left == left and is_right_row(plan.shoot, day, weather, result)
+
   calls = weather.map(kind => call_for(plan, day, kind, left))
   Row { left, chance: plan.chance_from(day, left), calls }
 }
@@ -68,9 +90,25 @@ fn call_for(plan: Plan, day: Size, weather: Weather, left: SceneSet) -> Call {
 }
 
 fn next_mornings(rows: [Row]) -> Set<SceneSet> {
+  claim every next: SceneSet {
+    if may_lead_to(rows, next) { result.has(next) }
+  }
+
   var reached = Set<SceneSet>()
-  for row in rows {
-    for call in row.calls {
+  for done, row in rows {
+    invariant every next: SceneSet {
+      if may_lead_to(rows[..done], next) { reached.has(next) }
+    }
+
+    spec before = reached
+    for column, call in row.calls {
+      invariant every next in before { reached.has(next) }
+      invariant every earlier in row.calls[..column] {
+        every next: SceneSet {
+          if leads_to(row.left, earlier, next) { reached.has(next) }
+        }
+      }
+
       match call {
         :shoot(scene) => reached.add(row.left.without(scene))
         :wait => reached.add(row.left)

@@ -49,6 +49,10 @@ pub fn Day.total_weight(self) -> Nat {
 }
 
 pub fn Day.possible_weather(self) -> List<Weather> {
+  claim every weather: Weather {
+    result.has(weather) == (weather < @weights.size and @weights[weather].value() > 0)
+  }
+
   var possible = List<Weather>()
   for weather, weight in @weights {
     if not weight.is_zero() { possible.push(weather) }

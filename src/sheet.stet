@@ -4,10 +4,11 @@ import ./optimal { best_weight, is_legal }
 import ./plan { Plan }
 import ./scene_set { SceneId, SceneSet }
 import ./sheet_rules {
-  guides, is_best_call, is_reached, is_right_page, is_right_row, leads_to, may_lead_to,
+  guides, is_best_call, is_complete, is_reached, is_right_page, is_right_row, leads_to, may_lead_to,
+  sheet_is_attained, sheet_weight,
 }
 import ./shoot { Weather }
-import ./strategies { no_choice_does_better }
+import ./strategies { kinds_on, no_choice_does_better }
 
 // A shoot is lost once no choice and no weather can finish it.
 pub type Call = shoot(SceneId) | wait | lost
@@ -26,11 +27,11 @@ pub fn pages(plan: Plan) -> List<Page> {
   claim every day, page in result { is_right_page(plan.shoot, day, page) }
 
   // **No morning left out.** Wherever the sheet leads a crew that hasn't finished, it has a row.
-  claim every day in 0..min(result.size + 1, plan.shoot.days.size) {
-    every left: SceneSet {
-      if is_reached(plan.shoot, result, day, left) { guides(result, day, left) }
-    }
-  }
+  claim is_complete(plan.shoot, result)
+
+  // **The sheet is enough.** A crew that follows it finishes with exactly the best chance.
+  claim sheet_weight(plan.shoot, result, 0, plan.shoot.all_scenes(), kinds_on(plan.shoot, 0))
+    == best_weight(plan.shoot, 0, plan.shoot.all_scenes())
 
   var sheet = List<Page>(), reached = Set.of([plan.shoot.all_scenes()])
   for day in 0..plan.shoot.days.size {
@@ -53,6 +54,7 @@ pub fn pages(plan: Plan) -> List<Page> {
     sheet.push(page)
   }
 
+  proof sheet_is_attained(plan.shoot, sheet, 0, plan.shoot.all_scenes(), kinds_on(plan.shoot, 0))
   sheet
 }
 

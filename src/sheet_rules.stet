@@ -1,8 +1,9 @@
 // What a decision sheet has to give a crew. None of this runs: the sheet's claims refer to it.
-import ./optimal { all_weight, best_weight, is_legal }
+import ./optimal { all_weight, best_over_choices, best_over_weather, best_weight, is_legal }
 import ./scene_set { SceneId, SceneSet }
 import ./sheet { Call, Page, Row }
 import ./shoot { Shoot, Weather }
+import ./strategies { kinds_on, no_choice_does_better, zero_means_impossible }
 
 // **The best call.** It's legal, and no legal choice leaves a higher chance of finishing. It's
 // "lost" just when no legal choice leaves any chance.
@@ -66,4 +67,99 @@ pub spec fn is_reached(shoot: Shoot, sheet: [Page], day: Int, left: SceneSet) ->
   require 0 <= day <= sheet.size
 
   if day == 0 { left == shoot.all_scenes() } else { may_lead_to(sheet[day - 1].rows, left) }
+}
+
+pub spec fn is_complete(shoot: Shoot, sheet: [Page]) -> Bool {
+  every day in 0..min(sheet.size + 1, shoot.days.size) {
+    every left: SceneSet {
+      if is_reached(shoot, sheet, day, left) { guides(sheet, day, left) }
+    }
+  }
+}
+
+// The scenes that are left after a crew looks up its call, or none if that's "lost" or missing.
+spec fn after_call(sheet: [Page], day: Int, weather: Weather, left: SceneSet) -> SceneSet? {
+  if left.is_empty() { return left }
+  page = try sheet.get(day)
+  row = try page.rows.first_where(listed => listed.left == left)
+  match try row.calls.get(try page.weather.find(weather)) {
+    :shoot(scene) => left.without(scene)
+    :wait => left
+    :lost => none
+  }
+}
+
+// The weight of the runs of weather in which a crew that has only the sheet finishes. Of today's
+// weather, this counts the first `kinds`.
+pub spec fn sheet_weight(shoot: Shoot, sheet: [Page], day: Int, left: SceneSet, kinds: Int) -> Int {
+  require 0 <= day, 0 <= kinds <= kinds_on(shoot, day)
+  decreases (shoot.days.size - day, kinds)
+
+  if day >= shoot.days.size {
+    return if left.is_empty() { 1 } else { 0 }
+  }
+
+  if kinds == 0 { return 0 }
+  weather: Weather = kinds - 1
+  others = sheet_weight(shoot, sheet, day, left, weather)
+  next = after_call(sheet, day, weather, left) else return others
+  later = sheet_weight(shoot, sheet, day + 1, next, kinds_on(shoot, day + 1))
+  others + shoot.days[day].weights[weather].value() * later
+}
+
+pub proof fn sheet_is_attained(shoot: Shoot, sheet: [Page], day: Int, left: SceneSet, kinds: Int) {
+  require is_complete(shoot, sheet),
+    every number, page in sheet { is_right_page(shoot, number, page) }
+  require 0 <= day, 0 <= kinds <= kinds_on(shoot, day)
+  require day >= shoot.days.size or guides(sheet, day, left)
+  decreases (shoot.days.size - day, kinds)
+  claim sheet_weight(shoot, sheet, day, left, kinds)
+    == if day < shoot.days.size {
+      best_over_weather(shoot, day, left, kinds)
+    } else {
+      best_weight(shoot, day, left)
+    }
+
+  if day < shoot.days.size and kinds > 0 {
+    weather: Weather = kinds - 1
+    sheet_is_attained(shoot, sheet, day, left, weather)
+    if shoot.days[day].weights[weather].value() > 0 {
+      call_is_found(shoot, sheet, day, weather, left)
+      if after_call(sheet, day, weather, left) is some(next) {
+        sheet_is_attained(shoot, sheet, day + 1, next, kinds_on(shoot, day + 1))
+      }
+    }
+  }
+}
+
+// A crew that has a row today finds a best call in it, and has a row tomorrow.
+proof fn call_is_found(shoot: Shoot, sheet: [Page], day: Int, weather: Weather, left: SceneSet) {
+  require is_complete(shoot, sheet),
+    every number, page in sheet { is_right_page(shoot, number, page) }
+  require weather < kinds_on(shoot, day), shoot.days[day].weights[weather].value() > 0
+  require guides(sheet, day, left)
+
+  spec best = best_over_choices(shoot, day, weather, left, shoot.scenes.size)
+  claim match after_call(sheet, day, weather, left) {
+    some(next) => best_weight(shoot, day + 1, next) == best
+      and (day + 1 == shoot.days.size or guides(sheet, day + 1, next))
+    none => best == 0
+  }
+
+  no_choice_does_better(shoot, day, weather, left, shoot.scenes.size)
+  some_choice_is_best(shoot, day, weather, left, shoot.scenes.size)
+  zero_means_impossible(shoot, day + 1, left)
+}
+
+proof fn some_choice_is_best(shoot: Shoot, day: Int, weather: Weather, left: SceneSet, count: Int) {
+  require 0 <= day < shoot.days.size, 0 <= count <= shoot.scenes.size
+  decreases count
+
+  spec best = best_over_choices(shoot, day, weather, left, count)
+  claim best == best_weight(shoot, day + 1, left) or any scene in 0..count {
+    is_legal(shoot, day, weather, left, scene)
+      and best == best_weight(shoot, day + 1, left.without(scene))
+  }
+
+  if count > 0 { some_choice_is_best(shoot, day, weather, left, count - 1) }
 }

@@ -37,7 +37,7 @@ spec fn strategy_weight(
     + shoot.days[day].weights[weather].value() * later
 }
 
-spec fn kinds_on(shoot: Shoot, day: Int) -> Int {
+pub spec fn kinds_on(shoot: Shoot, day: Int) -> Int {
   if 0 <= day < shoot.days.size { shoot.days[day].weights.size } else { 0 }
 }
 

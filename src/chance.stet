@@ -3,6 +3,7 @@ import big { Nat }
 
 // A fraction from 0 to 1. It's kept in lowest terms, so `==` compares values.
 pub type Chance { pub readonly numerator: Nat, pub readonly denominator: Nat }
+  claim @denominator.value() > 0 and @numerator.value() <= @denominator.value()
 
 pub spec fn Chance.equals_ratio(self, part: Int, whole: Int) -> Bool {
   whole > 0
@@ -15,7 +16,10 @@ pub fn Chance.new(part: Nat, whole: Nat) -> Chance {
   claim result.equals_ratio(part.value(), whole.value())
 
   common = part.gcd(whole)
-  Chance { numerator: divide_exactly(part, common), denominator: divide_exactly(whole, common) }
+  numerator = divide_exactly(part, common)
+  denominator = divide_exactly(whole, common)
+  prove denominator.value() > 0 and numerator.value() <= denominator.value()
+  Chance { numerator, denominator }
 }
 
 pub fn Chance.zero() -> Chance { Chance(Nat.zero(), Nat.from_u64(1)) }
@@ -29,8 +33,31 @@ fn divide_exactly(number: Nat, factor: Nat) -> Nat {
   division.quotient
 }
 
+spec fn number_in(digits: [u8]) -> Int { value_of_digits(digits, 10) }
+
+// The numerator and denominator that a percentage stands for. For 12.5, they're 125 and 1000.
+spec fn percentage_ratio(number: [u8]) -> (Int, Int) {
+  (units, after_point) = number.cut('.')
+  decimals = after_point else []
+  (number_in(units + decimals), 100 * big.power(10, decimals.size))
+}
+
+spec fn written_ratio(text: [u8]) -> (Int, Int) {
+  if text.ends_with("%") { return percentage_ratio(text[..text.size - 1]) }
+  (above, below) = text.cut('/')
+  (number_in(above), number_in(below else []))
+}
+
+pub spec fn Chance.is_written_as(self, text: [u8]) -> Bool {
+  (part, whole) = written_ratio(text)
+  @equals_ratio(part, whole)
+}
+
 // Reads a percentage, such as 60% or 12.5%, or a fraction, such as 1/3, of at most 1.
 pub fn Chance.parse(text: Str) -> Chance? {
+  // **As written.** Nothing is rounded when a chance is read.
+  claim if result is some(chance) { chance.is_written_as(text) }
+
   (part, whole) = if text.strip_suffix("%") is some(number) {
     try parse_percentage(number)
   } else {
@@ -43,32 +70,78 @@ pub fn Chance.parse(text: Str) -> Chance? {
 }
 
 fn parse_percentage(number: Str) -> (Nat, Nat)? {
+  claim if result is some((part, whole)) {
+    (part.value(), whole.value()) == percentage_ratio(number)
+  }
+
   (units, after_point) = number.cut('.')
   decimals = after_point else ""
+  prove big.power(10, decimals.size + 1) == 10 * big.power(10, decimals.size)
   (try Nat.parse_decimal("{units}{decimals}"), Nat.from_u64(10).pow(decimals.size + 2))
 }
 
 pub fn Chance.is_zero(self) -> Bool { @numerator.is_zero() }
 pub fn Chance.is_certain(self) -> Bool { @numerator == @denominator }
 
+// The numerator of the difference between two chances, over the product of their denominators.
+pub spec fn Chance.lead_over(self, other: Chance) -> Int {
+  @numerator.value() * other.denominator.value() - other.numerator.value() * @denominator.value()
+}
+
 pub fn Chance.is_above(self, other: Chance) -> Bool {
+  claim result == (@lead_over(other) > 0)
+
   @numerator.mul(other.denominator).compare(other.numerator.mul(@denominator)) > 0
+}
+
+pub spec fn Chance.is_difference(self, larger: Chance, smaller: Chance) -> Bool {
+  @equals_ratio(larger.lead_over(smaller), larger.denominator.value() * smaller.denominator.value())
 }
 
 // Returns none if `other` is the larger.
 pub fn Chance.minus(self, other: Chance) -> Chance? {
+  claim match result {
+    some(gap) => gap.is_difference(self, other)
+    none => @lead_over(other) < 0
+  }
+
   difference = try @numerator.mul(other.denominator).checked_sub(other.numerator.mul(@denominator))
   Chance(difference, @denominator.mul(other.denominator))
 }
 
-// Returns the numerators that these chances have over their lowest common denominator.
-pub fn to_weights(chances: [Chance]) -> List<Nat> {
+pub spec fn total_of(weights: [Nat]) -> Int { weights.sum(weight => weight.value()) }
+
+pub fn add_up(weights: [Nat]) -> Nat {
+  claim result.value() == total_of(weights)
+
+  var total = Nat.zero()
+  for weight in weights { total = total.add(weight) }
+  total
+}
+
+// Returns the numerators that these chances have over their lowest common denominator, or none if
+// they don't add up to 1.
+pub fn to_weights(chances: [Chance]) -> List<Nat>? {
+  // **Weights are chances.** Each weight's share of the total is exactly its chance.
+  claim if result is some(weights) {
+    weights.size == chances.size and every kind, chance in chances {
+      chance.equals_ratio(weights[kind].value(), total_of(weights))
+    }
+  }
+
   var common = Nat.from_u64(1)
   for chance in chances {
     common = common.mul(divide_exactly(chance.denominator, common.gcd(chance.denominator)))
   }
 
-  chances.map(chance => chance.numerator.mul(divide_exactly(common, chance.denominator)))
+  weights = chances.map(chance => chance.numerator_over(common))
+  if add_up(weights) == common { weights } else { none }
+}
+
+fn Chance.numerator_over(self, multiple: Nat) -> Nat {
+  claim if multiple.value() > 0 { @equals_ratio(result.value(), multiple.value()) }
+
+  @numerator.mul(divide_exactly(multiple, @denominator))
 }
 
 // The exact value, such as 3/8, 0 or 1.

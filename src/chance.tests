@@ -33,5 +33,13 @@ test "chances compare and subtract as fractions do" (a: u8, b: u8) {
 
 test "weights share the lowest common denominator" {
   weights = to_weights([chance("1/3"), chance("50%"), chance("0%"), chance("1/6")])
+    else panic("they add up to 1")
   expect weights.map(weight => weight.decimal()) == ["2", "3", "0", "1"]
+}
+
+test "chances have weights just when they add up to 1" {
+  sun = each(0..=6)
+  rain = each(0..=4)
+  weights = to_weights([chance("{sun}/6"), chance("{rain}/4")])
+  expect (weights is not none) == (2 * sun + 3 * rain == 12)
 }

@@ -1,6 +1,7 @@
 // A shoot as the location manager describes it, and the rule for when a scene may be shot.
 import big { Nat }
 import time { Date }
+import ./chance { add_up }
 import ./scene_set { SceneSet, max_scenes }
 
 // A kind of weather, by its position in `Shoot.weather_names`.
@@ -43,9 +44,7 @@ pub spec fn has_date(days: [Day], date: Date) -> Bool {
 pub fn Day.total_weight(self) -> Nat {
   claim result.value() == @weights.sum(weight => weight.value())
 
-  var total = Nat.zero()
-  for weight in @weights { total = total.add(weight) }
-  total
+  add_up(@weights)
 }
 
 pub fn Day.possible_weather(self) -> List<Weather> {

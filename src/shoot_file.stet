@@ -108,11 +108,8 @@ fn parse_forecast(shoot: Shoot, text: Str) -> List<Nat> {
     chances[weather] = parsed
   }
 
-  if not unassigned.is_zero() {
-    fail Mistake { message: "the chances fall short of 100% by {unassigned.percent()}" }
-  }
-
   to_weights(chances.map(given => given else Chance.zero()))
+    else fail Mistake { message: "the chances fall short of 100% by {unassigned.percent()}" }
 }
 
 // Reads "Harbor chase | sun cloud | 2027-05-03..2027-05-07", whose last part is optional.

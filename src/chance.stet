@@ -3,7 +3,7 @@ import big { Nat }
 
 // A fraction from 0 to 1. It's kept in lowest terms, so `==` compares values.
 pub type Chance { pub readonly numerator: Nat, pub readonly denominator: Nat }
-  claim @denominator.value() > 0 and @numerator.value() <= @denominator.value()
+  where not denominator.is_zero()
 
 pub spec fn Chance.equals_ratio(self, part: Int, whole: Int) -> Bool {
   whole > 0
@@ -14,12 +14,10 @@ pub spec fn Chance.equals_ratio(self, part: Int, whole: Int) -> Bool {
 pub fn Chance.new(part: Nat, whole: Nat) -> Chance {
   require not whole.is_zero(), part.compare(whole) <= 0
   claim result.equals_ratio(part.value(), whole.value())
+  claim result.numerator.value() <= result.denominator.value()
 
   common = part.gcd(whole)
-  numerator = divide_exactly(part, common)
-  denominator = divide_exactly(whole, common)
-  prove denominator.value() > 0 and numerator.value() <= denominator.value()
-  Chance { numerator, denominator }
+  Chance { numerator: divide_exactly(part, common), denominator: divide_exactly(whole, common) }
 }
 
 pub fn Chance.zero() -> Chance { Chance(Nat.zero(), Nat.from_u64(1)) }
@@ -51,6 +49,19 @@ spec fn written_ratio(text: [u8]) -> (Int, Int) {
 pub spec fn Chance.is_written_as(self, text: [u8]) -> Bool {
   (part, whole) = written_ratio(text)
   @equals_ratio(part, whole)
+}
+
+// True if the text stands for exactly part / whole.
+pub spec fn is_written_ratio(text: [u8], part: Int, whole: Int) -> Bool {
+  (written_part, written_whole) = written_ratio(text)
+  whole > 0 and written_whole > 0 and part * written_whole == written_part * whole
+}
+
+pub proof fn written_chance_keeps_its_ratio(chance: Chance, text: [u8], part: Int, whole: Int) {
+  about chance.is_written_as(text), chance.equals_ratio(part, whole)
+  claim if chance.is_written_as(text) and chance.equals_ratio(part, whole) {
+    is_written_ratio(text, part, whole)
+  }
 }
 
 // Reads a percentage, such as 60% or 12.5%, or a fraction, such as 1/3, of at most 1.

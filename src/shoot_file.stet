@@ -2,7 +2,7 @@
 import big { Nat }
 import time { Date }
 import unicode
-import ./chance { Chance, to_weights }
+import ./chance { Chance, is_written_ratio, to_weights, total_of }
 import ./scene_set { max_scenes }
 import ./shoot { Day, Scene, Shoot, Span, Weather, has_date }
 
@@ -85,6 +85,13 @@ fn parse_day(shoot: Shoot, text: Str) -> Day {
     not has_date(shoot.days, result.date) and not has_date(shoot.spare_days, result.date)
   }
 
+  // **The day as written.** Its date and its chances are exactly those on the line.
+  claim if succeeds {
+    (first_word, rest) = text.cut(' ')
+    first_word == time.date_text(result.date)
+      and is_forecast(shoot.weather_names, (rest else []).word_list(), result.weights)
+  }
+
   (date_text, forecast) = text.cut(' ')
   date = parse_date(date_text)
   if shoot.days.any(day => day.date == date) or shoot.spare_days.any(day => day.date == date) {
@@ -94,12 +101,47 @@ fn parse_day(shoot: Shoot, text: Str) -> Day {
   Day { date, weights: parse_forecast(shoot, forecast else "") }
 }
 
+// The words are pairs of a kind of weather and its chance. Each pair's chance is that weather's
+// share of the weights, and weather that no pair names has no weight.
+spec fn is_forecast(names: [Text], words: [List<u8>], weights: [Nat]) -> Bool {
+  weights.size == names.size
+    and words.size % 2 == 0
+    and every pair in 0..words.size / 2 {
+      any kind, name in names {
+        name.bytes == words[2 * pair]
+          and is_written_ratio(words[2 * pair + 1], weights[kind].value(), total_of(weights))
+      }
+    }
+    and every kind, name in names {
+      weights[kind].value() == 0 or any pair in 0..words.size / 2 { name.bytes == words[2 * pair] }
+    }
+}
+
 fn parse_forecast(shoot: Shoot, text: Str) -> List<Nat> {
+  claim if succeeds { is_forecast(shoot.weather_names, text.word_list(), result) }
+
   var chances = List<Chance?>.filled(shoot.weather_names.size, none), unassigned = Chance.certain()
   words = text.words().list()
-  for pair in words.chunks(2) {
-    weather = parse_weather(shoot, pair[0])
-    [name, written] = pair else fail Mistake { message: "expected a chance after '{pair[0]}'" }
+  spec names = shoot.weather_names
+  spec spelled = text.word_list()
+  for pair in 0..words.size.ceil_div(2) {
+    invariant chances.size == names.size and 2 * pair <= words.size
+    invariant every earlier in 0..pair {
+      any kind, known in names {
+        known.bytes == spelled[2 * earlier]
+          and chances[kind] is some(given)
+          and given.is_written_as(spelled[2 * earlier + 1])
+      }
+    }
+
+    invariant every kind, known in names {
+      chances[kind] is none or any earlier in 0..pair { known.bytes == spelled[2 * earlier] }
+    }
+
+    name = words[2 * pair]
+    weather = parse_weather(shoot, name)
+    written = words.get(2 * pair + 1)
+      else fail Mistake { message: "expected a chance after '{name}'" }
     if chances[weather] is not none { fail listed_twice(name) }
     parsed = Chance.parse(written)
       else fail Mistake { message: "expected a chance such as 60% or 1/3, but found '{written}'" }

@@ -1,9 +1,13 @@
 // What one more day, or one more day on a permit, would do for the chance of finishing.
 import time { Date }
 import ./chance { Chance }
+import ./extension_rules {
+  has_every_extra_day, has_just_the_longer_permits, is_beside_span, is_day_on_offer,
+  lengthens_permit, lists_ending_permits, offers_day, permit_ends_before,
+}
 import ./plan { Plan }
 import ./scene_set { SceneId }
-import ./shoot { Day, Scene, Shoot, Span, has_date }
+import ./shoot { Day, Scene, Shoot, Span, has_date, is_in_date_order }
 
 // An extra day may come with some scenes' permits, carried over from the shooting day before it.
 pub type Extension =
@@ -14,7 +18,7 @@ pub data Valuation { extension: Extension, chance: Chance, gain: Chance }
 
 // Plans the shoot again with each extension alone. The most valuable comes first.
 pub fn value_all(plan: Plan) -> List<Valuation> {
-  var valuations = (extra_days(plan.shoot) + longer_permits(plan.shoot)).map(extension => {
+  var valuations = all_on_offer(plan.shoot).map(extension => {
     chance = Plan(extended(copy plan.shoot, extension)).chance()
     gain = chance.minus(plan.chance()) else panic("more freedom can't lower the best chance")
     Valuation { extension, chance, gain }
@@ -24,14 +28,33 @@ pub fn value_all(plan: Plan) -> List<Valuation> {
   valuations
 }
 
+fn all_on_offer(shoot: Shoot) -> List<Extension> {
+  proved require shoot.has_valid_calendar()
+  claim every extension in result { repeats_no_date(shoot, extension) }
+
+  // **Nothing overlooked.** Every extra day is offered, and so is each shooting day beside a
+  // permit.
+  claim has_every_extra_day(shoot, result)
+    and has_just_the_longer_permits(shoot.days, shoot.scenes, result)
+
+  extra_days(shoot) + longer_permits(shoot)
+}
+
 // If permits end with the shoot, neither a day nor a permit is worth anything without the other.
 // So a day is also valued together with the permits that stop just before it.
 fn extra_days(shoot: Shoot) -> List<Extension> {
   proved require shoot.has_valid_calendar()
-  claim every extension in result { repeats_no_date(shoot, extension) }
+  claim every extension in result {
+    extension is :extra_day(_, _) and repeats_no_date(shoot, extension)
+  }
+
+  claim has_every_extra_day(shoot, result)
 
   var extensions = List<Extension>()
-  for day in days_on_offer(shoot) {
+  days = days_on_offer(shoot)
+  for done, day in days {
+    invariant every earlier in days[..done] { offers_day(shoot, extensions, earlier) }
+
     extensions.push(:extra_day(day, []))
     carried = permits_ending_before(shoot, day.date)
     if not carried.is_empty() { extensions.push(:extra_day(day, carried)) }
@@ -44,6 +67,7 @@ fn extra_days(shoot: Shoot) -> List<Extension> {
 fn days_on_offer(shoot: Shoot) -> List<Day> {
   proved require shoot.has_valid_calendar()
   claim every day in result { not has_date(shoot.days, day.date) }
+  claim every day: Day { result.has(day) == is_day_on_offer(shoot, day) }
 
   if shoot.spare_days.is_empty()
       and shoot.days.last() is some(last)
@@ -55,6 +79,9 @@ fn days_on_offer(shoot: Shoot) -> List<Day> {
 }
 
 fn permits_ending_before(shoot: Shoot, date: Date) -> List<SceneId> {
+  proved require is_in_date_order(shoot.days)
+  claim lists_ending_permits(shoot, date, result)
+
   previous = shoot.days.last_where(day => day.date < date) else return []
   var ending = List<SceneId>()
   for id, scene in shoot.scenes {
@@ -65,11 +92,16 @@ fn permits_ending_before(shoot: Shoot, date: Date) -> List<SceneId> {
 }
 
 fn longer_permits(shoot: Shoot) -> List<Extension> {
+  proved require is_in_date_order(shoot.days)
   claim every extension in result { extension is :longer_permit(_, _) }
+  claim has_just_the_longer_permits(shoot.days, shoot.scenes, result)
 
   var extensions = List<Extension>()
   for id, scene in shoot.scenes {
-    for date in dates_beside_permit(scene, shoot.days) { extensions.push(:longer_permit(id, date)) }
+    invariant has_just_the_longer_permits(shoot.days, shoot.scenes[..id], extensions)
+
+    extensions += dates_beside_permit(scene, shoot.days)
+      .map(date => Extension.longer_permit(id, date))
   }
 
   extensions
@@ -77,9 +109,16 @@ fn longer_permits(shoot: Shoot) -> List<Extension> {
 
 // The nearest shooting day on each side of each span, unless the permit covers it already.
 fn dates_beside_permit(scene: Scene, days: [Day]) -> List<Date> {
+  proved require is_in_date_order(days)
+  claim every date: Date { result.has(date) == lengthens_permit(days, scene, date) }
+
   spans = scene.permit else return []
   var dates = Set<Date>()
-  for span in spans {
+  for done, span in spans {
+    invariant every date: Date {
+      dates.has(date) == any seen in spans[..done] { is_beside_span(days, seen, date) }
+    }
+
     if days.last_where(day => day.date < span.first) is some(earlier) { dates.add(earlier.date) }
     if days.first_where(day => day.date > span.last) is some(later) { dates.add(later.date) }
   }

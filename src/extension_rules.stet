@@ -1,6 +1,9 @@
-// Which extensions have to be valued. None of this runs: the claims in extensions.stet refer to it.
+// Which extensions have to be valued, and what their values mean. None of this runs: the claims in
+// extensions.stet refer to it.
 import time { Date }
-import ./extensions { Extension }
+import ./chance { Chance }
+import ./extensions { Extension, Valuation }
+import ./optimal { all_weight, best_weight }
 import ./scene_set { SceneId }
 import ./shoot { Day, Scene, Shoot, Span, has_date }
 
@@ -65,4 +68,40 @@ pub spec fn has_just_the_longer_permits(
         == (id < scenes.size and lengthens_permit(days, scenes[id], date))
     }
   }
+}
+
+// The scene needs the same weather, and its permit gains just this date, if there is one.
+pub spec fn gains_only(scene: Scene, added: Date?, changed: Scene) -> Bool {
+  changed.suits == scene.suits and every date: Date {
+    changed.is_permitted(date) == (scene.is_permitted(date) or added == date)
+  }
+}
+
+pub spec fn permits_gain(scenes: [Scene], ids: [SceneId], date: Date, changed: [Scene]) -> Bool {
+  changed.size == scenes.size and every id, scene in scenes {
+    gains_only(scene, if any listed in ids { listed == id } { date } else { none }, changed[id])
+  }
+}
+
+// True if `changed` is the shoot with this extension, and no other change that affects its chance.
+pub spec fn is_extended(shoot: Shoot, extension: Extension, changed: Shoot) -> Bool {
+  changed.has_valid_calendar() and match extension {
+    :extra_day(extra, carried) => is_permutation(changed.days, shoot.days + [extra])
+      and permits_gain(shoot.scenes, carried, extra.date, changed.scenes)
+    :longer_permit(scene, date) =>
+      changed.days == shoot.days and permits_gain(shoot.scenes, [scene], date, changed.scenes)
+  }
+}
+
+pub spec fn is_best_chance(shoot: Shoot, chance: Chance) -> Bool {
+  chance.equals_ratio(best_weight(shoot, 0, shoot.all_scenes()), all_weight(shoot, 0))
+}
+
+pub spec fn is_right_value(shoot: Shoot, valuation: Valuation) -> Bool {
+  any changed: Shoot {
+    is_extended(shoot, valuation.extension, changed) and is_best_chance(changed, valuation.chance)
+  }
+    and any base: Chance {
+      is_best_chance(shoot, base) and valuation.gain.is_difference(valuation.chance, base)
+    }
 }

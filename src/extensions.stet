@@ -2,8 +2,9 @@
 import time { Date }
 import ./chance { Chance }
 import ./extension_rules {
-  has_every_extra_day, has_just_the_longer_permits, is_beside_span, is_day_on_offer,
-  lengthens_permit, lists_ending_permits, offers_day, permit_ends_before,
+  has_every_extra_day, has_just_the_longer_permits, gains_only, is_beside_span, is_best_chance,
+  is_extended, is_right_value, permits_gain, is_day_on_offer, lengthens_permit,
+  lists_ending_permits, offers_day, permit_ends_before,
 }
 import ./plan { Plan }
 import ./scene_set { SceneId }
@@ -18,14 +19,27 @@ pub data Valuation { extension: Extension, chance: Chance, gain: Chance }
 
 // Plans the shoot again with each extension alone. The most valuable comes first.
 pub fn value_all(plan: Plan) -> List<Valuation> {
-  var valuations = all_on_offer(plan.shoot).map(extension => {
-    chance = Plan(extended(copy plan.shoot, extension)).chance()
-    gain = chance.minus(plan.chance()) else panic("more freedom can't lower the best chance")
-    Valuation { extension, chance, gain }
-  })
+  claim is_permutation(result.map(valuation => valuation.extension), all_on_offer(plan.shoot))
 
+  // **True values.** Each chance is the best for the shoot with just that change, and each gain is
+  // exactly what that adds to the shoot's own.
+  claim every valuation in result { is_right_value(plan.shoot, valuation) }
+
+  var valuations = all_on_offer(plan.shoot).map(extension => value(plan, extension))
   valuations.sort_with((a, b) => a.gain.is_above(b.gain))
   valuations
+}
+
+fn value(plan: Plan, extension: Extension) -> Valuation {
+  proved require repeats_no_date(plan.shoot, extension)
+  claim result.extension == extension and is_right_value(plan.shoot, result)
+
+  changed = extended(copy plan.shoot, extension)
+  chance = Plan(changed).chance()
+  base = plan.chance()
+  prove is_best_chance(changed, chance) and is_best_chance(plan.shoot, base)
+  gain = chance.minus(base) else panic("more freedom can't lower the best chance")
+  Valuation { extension, chance, gain }
 }
 
 fn all_on_offer(shoot: Shoot) -> List<Extension> {
@@ -133,12 +147,17 @@ spec fn repeats_no_date(shoot: Shoot, extension: Extension) -> Bool {
 fn extended(take shoot: Shoot, extension: Extension) -> Shoot {
   proved require shoot.has_valid_calendar() and repeats_no_date(shoot, extension)
   claim result.has_valid_calendar()
+  claim is_extended(old shoot, extension, result)
 
   match extension {
     :extra_day(extra, carried) => {
       shoot.days.insert(shoot.days.count(day => day.date < extra.date), extra)
       shoot.spare_days.retain(spare => spare.date != extra.date)
-      for scene in carried { add_to_permit(edit shoot.scenes[scene], extra.date) }
+      for done, scene in carried {
+        invariant permits_gain((old shoot).scenes, carried[..done], extra.date, shoot.scenes)
+
+        add_to_permit(edit shoot.scenes[scene], extra.date)
+      }
     }
     :longer_permit(scene, date) => add_to_permit(edit shoot.scenes[scene], date)
   }
@@ -147,6 +166,8 @@ fn extended(take shoot: Shoot, extension: Extension) -> Shoot {
 }
 
 fn add_to_permit(edit scene: Scene, date: Date) {
+  claim gains_only(old scene, date, scene)
+
   edit spans = scene.permit else panic("only a scene with a permit gets a longer one")
   spans.push(Span { first: date, last: date })
 }

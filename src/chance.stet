@@ -157,11 +157,18 @@ fn Chance.numerator_over(self, multiple: Nat) -> Nat {
 
 // The exact value, such as 3/8, 0 or 1.
 pub fn Chance.fraction(self) -> Text {
+  claim result == decimal(@numerator.value()) + "/" + decimal(@denominator.value())
+    or (@denominator.value() == 1 and result == decimal(@numerator.value()))
+
   if @denominator == Nat.from_u64(1) { "{@numerator}" } else { "{@numerator}/{@denominator}" }
 }
 
 // A percentage to two places. Rounding never makes a chance look impossible or certain.
 pub fn Chance.percent(self) -> Text {
+  // **No false verdicts.** Only a chance of exactly 0 or 1 is shown as 0% or 100%.
+  claim (result == "0%") == (@numerator.value() == 0)
+  claim if result == "100%" { @numerator.value() == @denominator.value() }
+
   if @is_zero() { return "0%" }
   if @is_certain() { return "100%" }
   rounded = @numerator.to_integer().mul_int(10_000).div_rounded(@denominator.to_integer(), :half_up)

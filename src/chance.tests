@@ -23,6 +23,19 @@ test "a percentage is rounded, but never to 0% or 100%" {
   expect chance("99.995%").percent() == ">99.99%"
 }
 
+test "a percentage is the nearest hundredth, and a half goes up" (a: u16, b: u16) {
+  part = Int(a) + 1
+  whole = part + Int(b) + 1
+  shown = chance("{part}/{whole}").percent()
+  hundredths = match shown {
+    "<0.01%" => 0
+    ">99.99%" => 10_000
+    else => shown.trim_suffix("%").replace(".", "").to_int() else panic("it's a number")
+  }
+
+  expect -whole < 2 * (hundredths * whole - 10_000 * part) <= whole
+}
+
 test "chances compare and subtract as fractions do" (a: u8, b: u8) {
   first = chance("{a}/255")
   second = chance("{b}/300")

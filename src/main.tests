@@ -67,6 +67,7 @@ test "bad input gets a message and an exit code" with scenarios {
       == CommandResult { exit_code: 1, stderr: "coverset: the input isn't UTF-8 text\n" }
     expect run_command("x")
       == CommandResult { exit_code: 2, stderr: "coverset: \"x\": no such file or folder\n" }
+    expect run_command("--fast").exit_code == 2
     expect run_command("--help").stdout.contains("usage")
   })
 }

@@ -43,6 +43,8 @@ const bad_lines: List<(Text, Text)> = [
   ("weather fog", "the kinds of weather are already listed"),
   ("day 2027-02-30 sun 100%", "expected a date such as 2027-05-03, but found '2027-02-30'"),
   ("day 2027-05-05 sun 100%", "'2027-05-05' is listed twice"),
+  ("day 2027-05-04 sun 100%", "'2027-05-04' is listed twice"),
+  ("spare 2027-05-05 sun 100%", "'2027-05-05' is listed twice"),
   ("spare 2027-05-03 sun 100%", "'2027-05-03' is listed twice"),
   ("day 2027-05-06 sun 50% sun 50%", "'sun' is listed twice"),
   ("day 2027-05-06 fog 100%", "'fog' isn't on the 'weather' line"),

@@ -28,6 +28,11 @@ END
 expect_exit 0 "$PROGRAM" shoot
 expect_text out 'Chance of finishing: 73.33% (exactly 11/15)'
 
+if [ -w /dev/full ]; then
+  expect_exit 3 sh -c '"$PROGRAM" shoot > /dev/full'
+  expect_text err 'the output is incomplete'
+fi
+
 echo 'scene Pier | fog' >> shoot
 expect_exit 1 "$PROGRAM" < shoot
 expect_text err 'line 6'

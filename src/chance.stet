@@ -142,11 +142,20 @@ pub fn to_weights(chances: [Chance]) -> List<Nat>? {
 
   var common = Nat.from_u64(1)
   for chance in chances {
-    common = common.mul(divide_exactly(chance.denominator, common.gcd(chance.denominator)))
+    // No denominator is zero, so their common multiple isn't.
+    invariant common.value() > 0
+
+    common = lowest_common_multiple(common, chance.denominator)
   }
 
   weights = chances.map(chance => chance.numerator_over(common))
   if add_up(weights) == common { weights } else { none }
+}
+
+fn lowest_common_multiple(a: Nat, b: Nat) -> Nat {
+  claim if not a.is_zero() and not b.is_zero() { result.value() > 0 }
+
+  a.mul(divide_exactly(b, a.gcd(b)))
 }
 
 fn Chance.numerator_over(self, multiple: Nat) -> Nat {

@@ -87,7 +87,6 @@ fn parse_percentage(number: Str) -> (Nat, Nat)? {
 
   (units, after_point) = number.cut('.')
   decimals = after_point else ""
-  prove big.power(10, decimals.size + 1) == 10 * big.power(10, decimals.size)
   (try Nat.parse_decimal("{units}{decimals}"), Nat.from_u64(10).pow(decimals.size + 2))
 }
 

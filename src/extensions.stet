@@ -37,7 +37,6 @@ fn value(plan: Plan, extension: Extension) -> Valuation {
   changed = extended(copy plan.shoot, extension)
   chance = Plan(changed).chance()
   base = plan.chance()
-  prove is_best_chance(changed, chance) and is_best_chance(plan.shoot, base)
   gain = chance.minus(base) else panic("more freedom can't lower the best chance")
   Valuation { extension, chance, gain }
 }

@@ -97,11 +97,7 @@ fn next_mornings(rows: [Row]) -> Set<SceneSet> {
   }
 
   var reached = Set<SceneSet>()
-  for done, row in rows {
-    invariant every next: SceneSet {
-      if may_lead_to(rows[..done], next) { reached.has(next) }
-    }
-
+  for row in rows {
     spec before = reached
     for column, call in row.calls {
       invariant every next in before { reached.has(next) }

@@ -9,10 +9,12 @@
 ## Rules that must always hold
 1. No scene is scheduled twice.
 2. No scene is scheduled outside its permit, or in weather that doesn't suit it.
-3. A morning's choice never depends on weather that hasn't happened yet.
+3. A morning's choice never depends on weather that hasn't happened yet. So days are planned in date order, with none twice.
 4. No other way of choosing has a higher chance of finishing.
-5. The chance is exact: it's just what I get by following the sheet.
+5. The chance is exact: it's just what I get by following the sheet, with the daily chances as I wrote them.
 6. An impossible shoot has a chance of exactly zero, and a possible one never does.
+7. The sheet has a best call for every morning that it can lead to.
+8. Every extra day and longer permit is valued, and its gain is exactly what that change alone adds.
 
 ## Other rules
 - Between choices with equal chances, shooting beats waiting. Then the scene that suits the fewest kinds of weather goes first, and then the one that's listed first.

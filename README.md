@@ -70,22 +70,63 @@ The exit code is 0 for a report, even of an impossible shoot, 1 for a mistake in
 
 ## What's proved
 
-These hold of the planner, for every shoot that it's given. The claims are in src/plan.stet,
-src/strategies.stet, src/shoot.stet and src/scene_set.stet.
+These hold for every shoot, on any run that gets as far as an answer. `stet prove --list-claims`
+lists the claims.
 
-- It only chooses a scene that's still to be shot, within its permit and in weather that suits it.
+**Reading** (src/shoot_file.stet, src/chance.stet)
+
+- A day that's accepted has exactly the date and the chances that are written for it. They add up to
+  100%, and weather that's left out has none.
+- Every shoot that's planned has its days in date order, with none twice, even with an extra day.
+
+**Planning** (src/plan.stet, src/strategies.stet, src/shoot.stet, src/scene_set.stet)
+
+- The planner only chooses a scene that's still to be shot, within its permit and in weather that
+  suits it.
 - Its choices are made from the day, that morning's weather and the scenes that are left. A crew
   that follows them finishes with exactly the chance that it works out.
 - No way of choosing from the weather so far has a higher chance.
 - The chance is exactly zero if no possible weather lets the shoot be finished, and above zero
   otherwise.
 
-## What's only tested, or checked at run time
+**The decision sheet,** before it's turned into text (src/sheet.stet, src/sheet_rules.stet)
 
-Reading the file, rounding percentages, picking and printing the sheet's rows, explaining an
-impossible shoot, and setting up each extra day or longer permit and working out its gain are only
-tested. On small generated shoots, the tests follow the printed sheet through every run of weather,
-and compare the chances and gains with an exhaustive search.
+- Until the shoot is finished or lost, there's a row for every morning that the sheet can lead to,
+  with its exact chance and a call for each kind of weather that can happen.
+- Each call is legal, and no legal choice is better. It's "lost" just when none leaves any chance.
+- A crew that follows the sheet finishes with exactly the planner's chance.
 
-Every run checks that reducing a fraction leaves no remainder, that no chance is above 1, and that
-no extra day or longer permit lowers the chance.
+**Extra days and longer permits,** before they're turned into text (src/extensions.stet,
+src/extension_rules.stet)
+
+- Every spare day is valued, or the day after the last if there are none. It's valued alone, and
+  with all the permits that cover the shooting day before it but not the day itself.
+- Each scene's permit is valued with the nearest shooting day on each side of each of its ranges,
+  unless it covers that day already, and with no other.
+- Each chance is the best for the shoot with just that change, and each gain is exactly what it adds.
+
+**Showing a chance** (src/chance.stet)
+
+- A fraction is written exactly. A percentage is 0% just when the chance is zero, and 100% only when
+  it's certain.
+
+## What's only tested
+
+- **The rest of reading a file:** that a valid one is accepted, that each day's line ends up in the
+  shoot, the scenes with their weather and permits, and the messages for mistakes.
+- **The report's text:** which number, date, name or letter goes where, the rounding of percentages,
+  that fractions are in lowest terms, and the reason for an impossible shoot. So are the exit codes.
+- **Order and extras:** how ties are broken, that the largest gain comes first, and that there's no
+  needless row on the sheet or among the values.
+
+The tests write generated shoots of up to 6 scenes and 17 days as files, with spare days, and read
+the printed report as a user would. They follow its sheet through every run of weather, and compare
+its chance and its whole table of values with an exhaustive search. The built program's report on the
+example has to match examples/lighthouse.report, so save that again if you change the wording.
+
+## What's checked at run time
+
+The proofs of exactness rely on two checks that are made on every call: that dividing by a common
+factor leaves no remainder, and that a chance has a denominator above zero and is at most 1. Every run
+also checks that no extra day or longer permit lowers the chance. A check that failed would stop the
+command before it printed a report.

@@ -103,7 +103,7 @@ src/extension_rules.stet)
   with all the permits that cover the shooting day before it but not the day itself.
 - Each scene's permit is valued with the nearest shooting day on each side of each of its ranges,
   unless it covers that day already, and with no other.
-- Each chance is the best for the shoot with just that change, and each gain is exactly what it adds.
+- Each chance is the best for the shoot with just that change, and its gain is exact.
 
 **Showing a chance** (src/chance.stet)
 
@@ -121,12 +121,12 @@ src/extension_rules.stet)
 
 The tests write generated shoots of up to 6 scenes and 17 days as files, with spare days, and read
 the printed report as a user would. They follow its sheet through every run of weather, and compare
-its chance and its whole table of values with an exhaustive search. The built program's report on the
-example has to match examples/lighthouse.report, so save that again if you change the wording.
+its chance and its whole table of values with an exhaustive search. The built program's report on
+the example has to match examples/lighthouse.report, so save that again if you change the wording.
 
 ## What's checked at run time
 
 The proofs of exactness rely on two checks that are made on every call: that dividing by a common
-factor leaves no remainder, and that a chance has a denominator above zero and is at most 1. Every run
-also checks that no extra day or longer permit lowers the chance. A check that failed would stop the
-command before it printed a report.
+factor leaves no remainder, and that a chance has a denominator above zero and is at most 1. Every
+run also checks that no extra day or longer permit lowers the chance. A check that failed would stop
+the command before it printed a report.

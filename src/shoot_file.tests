@@ -91,3 +91,12 @@ test "a damaged file is refused, or has its days in order" (position: u16, new_b
   shoot = parse(input.utf8_lossy()) catch _ { return }
   for day in 1..shoot.days.size { expect shoot.days[day - 1].date < shoot.days[day].date }
 }
+
+test "a comment after the weather isn't taken for more weather" {
+  text = """
+    weather sun rain  # from the almanac
+    day 2027-05-03 rain 100%
+    scene Picnic | sun  # rain
+    """
+  expect complaint(text) == "line 1: '#' can't be the name of a kind of weather"
+}

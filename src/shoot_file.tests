@@ -100,3 +100,11 @@ test "a comment after the weather isn't taken for more weather" {
     """
   expect complaint(text) == "line 1: '#' can't be the name of a kind of weather"
 }
+
+test "a comment at the end of any line is refused" (seed: u64, position: u8) {
+  var lines = Sample(seed).file(seed).lines().map(line => "{line}")
+  index = Int(position) % lines.size
+  comment = "{each(" # ", "\t#", "#", " ## ")}{each("", "fog", "2027-05-03", "no snow 0%")}"
+  lines[index] += comment
+  expect complaint(lines.join("\n")).starts_with("line {index + 1}: ")
+}

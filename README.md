@@ -59,7 +59,8 @@ weather is taken to be independent of another's.
 | `scene NAME \| sun cloud` | A scene, and the weather that suits it. A cover set has `any`. |
 | `scene NAME \| sun \| DATE DATE..DATE` | A scene that's only permitted on these dates. A range includes both ends. |
 
-Dates are written as 2027-05-03. Blank lines, and lines that start with `#`, are skipped.
+Dates are written as 2027-05-03. Blank lines, and lines that start with `#`, are skipped. A comment
+needs a line of its own.
 
 A dozen scenes over a few weeks take under a second. Each further scene doubles the work, and the
 limit is 20. With a permit on every scene, 16 scenes in 22 days took 16 seconds, and 20 scenes in 24

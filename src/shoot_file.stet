@@ -64,7 +64,7 @@ fn add_line(edit shoot: Shoot, raw_line: Str) {
 fn parse_weather_names(text: Str) -> List<Text> {
   var names = List<Text>()
   for name in text.words() {
-    if name == "any" or name.has('|') or name.has(',') {
+    if name == "any" or name.has('|') or name.has(',') or name.has('#') {
       fail Mistake { message: "'{name}' can't be the name of a kind of weather" }
     }
 

@@ -108,3 +108,8 @@ test "a comment at the end of any line is refused" (seed: u64, position: u8) {
   lines[index] += comment
   expect complaint(lines.join("\n")).starts_with("line {index + 1}: ")
 }
+
+test "a stray carriage return doesn't hide a scene in a comment" {
+  expect complaint("{valid}\n# Cover sets\rscene Attic | any")
+    == "line 9: there's a line break in this line that isn't a plain newline"
+}

@@ -113,3 +113,15 @@ test "a stray carriage return doesn't hide a scene in a comment" {
   expect complaint("{valid}\n# Cover sets\rscene Attic | any")
     == "line 9: there's a line break in this line that isn't a plain newline"
 }
+
+// Unicode's other line breaks: CR, vertical tab, form feed, next line, and the two separators.
+const other_breaks = ['\r', '\u{b}', '\u{c}', '\u{85}', '\u{2028}', '\u{2029}']
+
+test "no kind of line break hides a line, or joins it to another" (seed: u64, position: u8) {
+  var lines = Sample(seed).file(seed).lines().map(line => "{line}")
+  index = Int(position) % lines.size
+  above = each("# A comment", "#", "scene", "scene Pier | sun", "weather sun")
+  lines[index] = "{above}{each(other_breaks)}{lines[index]}"
+  expect complaint(lines.join("\n"))
+    == "line {index + 1}: there's a line break in this line that isn't a plain newline"
+}

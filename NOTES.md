@@ -24,5 +24,6 @@
 - A longer permit adds one shooting day: the nearest before or after one of the permit's ranges.
 - An extra day leaves the permits as they are. If some cover the shooting day before it but not the day itself, a second line values the day with those permits carried over.
 - An impossible shoot gets a reason and the values of extensions, but no sheet.
+- Lines end with LF or CR LF. Any other line break between two pieces of text is refused, even in a comment.
 - A kind of weather can't be called `any`, or have `|`, `,` or `#` in its name. It's matched exactly, so `Sun` isn't `sun`.
 - A shoot needs at least one day and one scene. A date or a scene's name that's listed twice is refused, and names that differ only in case are the same.

@@ -39,6 +39,11 @@ spec fn has_distinct_dates(shoot: Shoot) -> Bool {
 fn add_line(edit shoot: Shoot, raw_line: Str) {
   claim if has_distinct_dates(old shoot) { has_distinct_dates(shoot) }
 
+  // An editor may show this as two lines, so it's refused even in a comment.
+  if unicode.trim(raw_line).char_list().any(is_line_break) {
+    fail Mistake { message: "there's a line break in this line that isn't a plain newline" }
+  }
+
   line = raw_line.words().list().join(" ")
   if line.is_empty() or line.starts_with("#") { return }
   if line.char_list().any(char => char.is_unsafe_to_print()) {
@@ -59,6 +64,10 @@ fn add_line(edit shoot: Shoot, raw_line: Str) {
     "scene" => fail Mistake { message: "at most {max_scenes} scenes can be planned" }
     else => fail Mistake { message: "expected weather, day, spare or scene, but found '{keyword}'" }
   }
+}
+
+fn is_line_break(char: Char) -> Bool {
+  char is '\r' | '\u{b}' | '\u{c}' | '\u{85}' | '\u{2028}' | '\u{2029}'
 }
 
 fn parse_weather_names(text: Str) -> List<Text> {

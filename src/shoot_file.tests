@@ -12,7 +12,7 @@ const valid = """
   """
 
 test "every part of the format is read" {
-  shoot = parse(each(valid, "\u{feff}{valid}", valid.replace("\n", "\r\n")))
+  shoot = parse(each("", "\u{feff}") + valid.replace("\n", each("\n", "\r\n", "\r\r\n", "\n\u{c}")))
   expect shoot.weather_names == ["sun", "cloud", "rain"]
   expect shoot.days.map(day => "{day.date} {day.weights}")
     == ["2027-05-03 [4, 3, 1]", "2027-05-04 [1, 0, 2]"]

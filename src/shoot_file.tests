@@ -125,3 +125,8 @@ test "no kind of line break hides a line, or joins it to another" (seed: u64, po
   expect complaint(lines.join("\n"))
     == "line {index + 1}: there's a line break in this line that isn't a plain newline"
 }
+
+test "a scene that's pasted in again with a no-break space is listed twice" {
+  expect complaint("{valid}\nscene Harbor\u{a0}chase #2 | sun")
+    == "line 9: 'Harbor chase #2' is listed twice"
+}

@@ -130,3 +130,24 @@ test "a scene that's pasted in again with a no-break space is listed twice" {
   expect complaint("{valid}\nscene Harbor\u{a0}chase #2 | sun")
     == "line 9: 'Harbor chase #2' is listed twice"
 }
+
+fn chars_where(is_wanted: fn(Char) -> Bool) -> List<Char> {
+  List
+    .filled_by(0x10000, code => code)
+    .filter_map(code => Char.of(u32(code)))
+    .filter(char => is_wanted(char) and not char.is_unsafe_to_print())
+}
+
+test "every kind of space reads as a plain one, even on a blank line" {
+  for space in chars_where(char => char.is_space()) {
+    expect parse("{valid}\n ".replace(" ", "{space}")) == parse(valid)
+  }
+}
+
+test "nothing invisible makes a repeated scene a new one" {
+  spelling = each("_Harbor chase #2", "Har_bor chase #2", "Harbor _ chase #2", "Harbor chase #2 _")
+  for invisible in chars_where(unicode.is_default_ignorable) {
+    name = spelling.replace("_", "{invisible}")
+    expect complaint("{valid}\nscene {name} | sun") == "line 9: '{name}' is listed twice"
+  }
+}

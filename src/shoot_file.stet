@@ -44,7 +44,7 @@ fn add_line(edit shoot: Shoot, raw_line: Str) {
     fail Mistake { message: "there's a line break in this line that isn't a plain newline" }
   }
 
-  line = raw_line.words().list().join(" ")
+  line = unicode.words(raw_line).join(" ")
   if line.is_empty() or line.starts_with("#") { return }
   if line.char_list().any(char => char.is_unsafe_to_print()) {
     fail Mistake { message: "there's a control character in this line" }
@@ -171,13 +171,21 @@ fn parse_scene(shoot: Shoot, text: Str) -> Scene {
   }
 
   name = parts[0]
-  if shoot.scenes.any(scene => unicode.name_key(scene.name) == unicode.name_key(name)) {
-    fail listed_twice(name)
-  }
+  if shoot.scenes.any(scene => name_key(scene.name) == name_key(name)) { fail listed_twice(name) }
 
   suits = parse_suits(shoot, parts[1])
   permit = parts.get(2).map(dates => dates.words().map(word => parse_span(word)))
   Scene { name, suits, permit }
+}
+
+// Names are the same if they differ only in case, in spacing or in characters that can't be seen.
+fn name_key(name: Str) -> Text {
+  var visible = ""
+  for char in name.chars {
+    if not unicode.is_default_ignorable(char) { visible.push_char(char) }
+  }
+
+  unicode.name_key(unicode.words(visible).join(" "))
 }
 
 fn parse_suits(shoot: Shoot, text: Str) -> List<Weather> {

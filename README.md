@@ -109,14 +109,15 @@ src/extension_rules.stet)
 **Showing a chance** (src/chance.stet)
 
 - A fraction is written exactly. A percentage is 0% just when the chance is zero, and 100% only when
-  it's certain.
+  it's certain. Any other is rounded to the nearest hundredth, but never shown as 0.00% or 100.00%.
 
 ## What's only tested
 
 - **The rest of reading a file:** that a valid one is accepted, that each day's line ends up in the
-  shoot, the scenes with their weather and permits, and the messages for mistakes.
-- **The report's text:** which number, date, name or letter goes where, the rounding of percentages,
-  that fractions are in lowest terms, and the reason for an impossible shoot. So are the exit codes.
+  shoot, the scenes with their weather and permits, that no scene is listed twice, and the messages
+  for mistakes.
+- **The report's text:** which number, date, name or letter goes where, that fractions are in lowest
+  terms, and the heading and reason for an impossible shoot. So are the exit codes.
 - **Order and extras:** how ties are broken, that the largest gain comes first, and that there's no
   needless row on the sheet or among the values.
 

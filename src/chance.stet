@@ -3,7 +3,7 @@ import big { Nat }
 
 // A fraction from 0 to 1. It's kept in lowest terms, so `==` compares values.
 pub type Chance { pub readonly numerator: Nat, pub readonly denominator: Nat }
-  where not denominator.is_zero()
+  where not denominator.is_zero() and numerator.compare(denominator) <= 0
 
 pub spec fn Chance.equals_ratio(self, part: Int, whole: Int) -> Bool {
   whole > 0
@@ -14,7 +14,6 @@ pub spec fn Chance.equals_ratio(self, part: Int, whole: Int) -> Bool {
 pub fn Chance.new(part: Nat, whole: Nat) -> Chance {
   require not whole.is_zero(), part.compare(whole) <= 0
   claim result.equals_ratio(part.value(), whole.value())
-  claim result.numerator.value() <= result.denominator.value()
 
   common = part.gcd(whole)
   Chance { numerator: divide_exactly(part, common), denominator: divide_exactly(whole, common) }
@@ -171,11 +170,26 @@ pub fn Chance.fraction(self) -> Text {
   if @denominator == Nat.from_u64(1) { "{@numerator}" } else { "{@numerator}/{@denominator}" }
 }
 
+// True if this many hundredths of a percent is the nearest to the chance, with a half going up.
+spec fn Chance.rounds_to(self, hundredths: Int) -> Bool {
+  whole = @denominator.value()
+  -whole < 2 * (hundredths * whole - 10_000 * @numerator.value()) <= whole
+}
+
 // A percentage to two places. Rounding never makes a chance look impossible or certain.
 pub fn Chance.percent(self) -> Text {
   // **No false verdicts.** Only a chance of exactly 0 or 1 is shown as 0% or 100%.
   claim (result == "0%") == (@numerator.value() == 0)
   claim if result == "100%" { @numerator.value() == @denominator.value() }
+
+  // **Rounded fairly.** Any other is the nearest hundredth, but never 0.00% or 100.00%.
+  claim result == "0%"
+    or result == "100%"
+    or (result == "<0.01%" and @rounds_to(0))
+    or (result == ">99.99%" and @rounds_to(10_000))
+    or any shown in 1..10_000 {
+      @rounds_to(shown) and result == decimal(shown / 100) + "." + zero_padded(shown % 100, 2) + "%"
+    }
 
   if @is_zero() { return "0%" }
   if @is_certain() { return "100%" }

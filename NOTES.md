@@ -3,8 +3,10 @@
 ## Open questions
 - **Does one day's weather depend on the day before?** The spec gives only daily chances, so days are taken as independent. If bad weather comes in spells, the real chance will differ.
 - **How many is "about a dozen"?** Each scene doubles the time and the memory, so more than 20 scenes are refused.
-- **What's the weather on an extra day?** The user may list spare days with their own chances. Otherwise it's the day after the last, with the last day's chances.
-- **Can scenes share a permit?** Each scene has its own dates here, and a longer permit is valued for one scene at a time.
+- **Is a wait of minutes acceptable for a large shoot?** Every extension is planned from scratch before anything is printed (README.md has times). So 20 scenes in 12 days take 3 minutes to be called impossible. The chance could be printed first, or the table of values made optional.
+- **What's the weather on an extra day?** The user may list spare days with their own chances. Otherwise it's the day after the last, with the last day's chances. So if rain is certain on the last day, an extra day is worth nothing to a scene that needs sun. The average of the shoot's days is the alternative.
+- **Should a spare day also be valued with permits that start just after it?** Only those that end just before it are carried over. So a sunny spare day before the shoot shows no gain if the permits start with the shoot, though it might rescue the shoot with them.
+- **Can scenes share a permit?** Each scene has its own dates here, and a longer permit is valued for one scene at a time. That can understate a location's permit: with two even days, a scene for sun and one for rain, a third day adds 12.5 points for either scene, but 25 for both.
 
 ## Rules that must always hold
 1. No scene is scheduled twice.

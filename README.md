@@ -62,9 +62,17 @@ weather is taken to be independent of another's.
 Dates are written as 2027-05-03. Blank lines, and lines that start with `#`, are skipped. A comment
 needs a line of its own.
 
-A dozen scenes over a few weeks take under a second. Each further scene doubles the work, and the
-limit is 20. With a permit on every scene, 16 scenes in 22 days took 16 seconds, and 20 scenes in 24
-days took 7 minutes and 3 GB.
+The shoot is planned again for each line in the table of values, so the time grows with the days,
+the spare days and the separate dates or ranges in the permits. Each further scene doubles it, and
+the limit is 20. Nothing is printed until the end, even for an impossible shoot.
+
+| Scenes | Days | Each scene's permit | Time |
+|-|-|-|-|
+| 12 | 21 | one range | under a second |
+| 12 | 28 | three separate days a week | 13 seconds |
+| 12 | 90 | three separate days a week | 3 minutes |
+| 16 | 22 | one range | 15 seconds |
+| 20 | 24 | one range | 6 minutes, and 3 GB |
 
 The exit code is 0 for a report, even of an impossible shoot, 1 for a mistake in the description,
 2 for a wrong argument or an unreadable file, and 3 if the output couldn't be written.

@@ -1,12 +1,8 @@
 # Notes
 
 ## Open questions
-- **Does one day's weather depend on the day before?** The spec gives only daily chances, so days are taken as independent. If bad weather comes in spells, the real chance will differ.
-- **How many is "about a dozen"?** Each scene doubles the time and the memory, so more than 20 scenes are refused.
 - **Is a wait of minutes acceptable for a large shoot?** Every extension is planned from scratch before anything is printed (README.md has times). So 20 scenes in 12 days take 3 minutes to be called impossible. The chance could be printed first, or the table of values made optional.
-- **What's the weather on an extra day?** The user may list spare days with their own chances. Otherwise it's the day after the last, with the last day's chances. So if rain is certain on the last day, an extra day is worth nothing to a scene that needs sun. The average of the shoot's days is the alternative.
 - **Should a spare day also be valued with permits that start just after it?** Only those that end just before it are carried over. So a sunny spare day before the shoot shows no gain if the permits start with the shoot, though it might rescue the shoot with them.
-- **Can scenes share a permit?** Each scene has its own dates here, and a longer permit is valued for one scene at a time. That can understate a location's permit: with two even days, a scene for sun and one for rain, a third day adds 12.5 points for either scene, but 25 for both.
 
 ## Rules that must always hold
 1. No scene is scheduled twice.
@@ -19,6 +15,10 @@
 8. Every extra day and longer permit is valued, and its gain is exactly what that change alone adds.
 
 ## Other rules
+- Days are independent: one day's weather says nothing about another's.
+- A shoot has at most 20 scenes, and more are refused.
+- With no spare day listed, the extra day is the day after the last, and has the last day's forecast.
+- A permit belongs to one scene, so a longer permit is valued for one scene at a time.
 - Between choices with equal chances, shooting beats waiting. Then the scene that suits the fewest kinds of weather goes first, and then the one that's listed first.
 - The sheet has rows only for mornings that following it can reach. It stops once the shoot is finished or lost, and leaves out weather that has no chance that day. A crew that departs from it lists the remaining days and scenes, and runs the command again.
 - Percentages are rounded half up to two places, but only an exact 0 or 1 prints as 0% or 100%. Others print as <0.01% or >99.99%.

@@ -47,7 +47,8 @@ B                 100%  B    B
 ```
 
 The crew shoots at most one scene a day, and learns each day's weather that morning. One day's
-weather is taken to be independent of another's.
+weather is taken to be independent of another's. Spells of bad weather can make the real chance
+lower than the one that's printed.
 
 ## Describing a shoot
 
@@ -61,6 +62,9 @@ weather is taken to be independent of another's.
 
 Dates are written as 2027-05-03. Blank lines, and lines that start with `#`, are skipped. A comment
 needs a line of its own.
+
+A permit belongs to one scene, and a longer permit is valued for one scene at a time. That can
+understate a longer permit for a location that several scenes share.
 
 The shoot is planned again for each line in the table of values, so the time grows with the days,
 the spare days and the separate dates or ranges in the permits. Each further scene doubles it, and

@@ -10,6 +10,8 @@ examples="$(dirname "$0")/../examples"
 "$PROGRAM" < "$examples/lighthouse.shoot" > out
 expect_line '^Chance of finishing: 82.55% (exactly 66041232269669/80000000000000)$'
 expect_line '^Extra day  *Sun 2027-05-09  85.72%  3.17%  25363986766971/800000000000000$'
+expect_line '^Extra day, with permit for C  *Sun 2027-05-09  89.57% '
+expect_line '^Extra day, with permit for CD  *Sun 2027-05-09  90.44% '
 diff "$examples/lighthouse.report" out
 
 # Twenty scenes need twenty sunny days, which is 1 run of weather in 2^20. An extra day makes that

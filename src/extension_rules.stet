@@ -29,10 +29,27 @@ pub spec fn permit_ends_before(days: [Day], scene: Scene, date: Date) -> Bool {
   }
 }
 
-pub spec fn lists_ending_permits(shoot: Shoot, date: Date, scenes: [SceneId]) -> Bool {
+// True if the scene's permit covers the shooting day after this date, but not the date itself.
+pub spec fn permit_starts_after(days: [Day], scene: Scene, date: Date) -> Bool {
+  not scene.is_permitted(date) and any day in days {
+    is_just_before(days, date, day.date) and scene.is_permitted(day.date)
+  }
+}
+
+// The permits that an extra day is valued with.
+pub table Group | has_ending: Bool | has_starting: Bool {
+  alone    | false | false
+  ending   | true  | false
+  starting | false | true
+  both     | true  | true
+}
+
+pub spec fn lists_group(shoot: Shoot, date: Date, group: Group, scenes: [SceneId]) -> Bool {
   every id: SceneId {
-    scenes.has(id)
-      == (id < shoot.scenes.size and permit_ends_before(shoot.days, shoot.scenes[id], date))
+    scenes.has(id) == (id < shoot.scenes.size and (
+      (group.has_ending and permit_ends_before(shoot.days, shoot.scenes[id], date))
+        or (group.has_starting and permit_starts_after(shoot.days, shoot.scenes[id], date))
+    ))
   }
 }
 
@@ -42,12 +59,14 @@ pub spec fn is_day_on_offer(shoot: Shoot, day: Day) -> Bool {
   last.date.plus_days(1) == day.date and day.weights == last.weights
 }
 
-// The day is listed alone, and also with all the permits that end just before it.
+// The day is listed with each group of permits. Groups that have the same scenes share a line.
 pub spec fn offers_day(shoot: Shoot, extensions: [Extension], day: Day) -> Bool {
-  extensions.has(:extra_day(day, [])) and any extension in extensions {
-    extension is :extra_day(extra, carried)
-      and extra == day
-      and lists_ending_permits(shoot, day.date, carried)
+  every group: Group {
+    any extension in extensions {
+      extension is :extra_day(extra, carried)
+        and extra == day
+        and lists_group(shoot, day.date, group, carried)
+    }
   }
 }
 

@@ -4,7 +4,7 @@ import ./chance { Chance }
 import ./extension_rules {
   has_every_extra_day, has_just_the_longer_permits, gains_only, is_beside_span, is_best_chance,
   is_extended, is_right_value, permits_gain, is_day_on_offer, lengthens_permit,
-  lists_ending_permits, offers_day, permit_ends_before,
+  lists_group, offers_day, permit_ends_before,
 }
 import ./plan { Plan }
 import ./scene_set { SceneId }
@@ -93,7 +93,7 @@ fn days_on_offer(shoot: Shoot) -> List<Day> {
 
 fn permits_ending_before(shoot: Shoot, date: Date) -> List<SceneId> {
   proved require is_in_date_order(shoot.days)
-  claim lists_ending_permits(shoot, date, result)
+  claim lists_group(shoot, date, :ending, result)
 
   previous = shoot.days.last_where(day => day.date < date) else return []
   var ending = List<SceneId>()

@@ -1,4 +1,4 @@
-import ./samples { Sample, SampleDay, calendar_date, weather_names }
+import ./samples { Sample, SampleDay, SampleScene, calendar_date, weather_names }
 import ./shoot_file
 import ./chance { Chance }
 
@@ -138,24 +138,38 @@ fn with_permit(take sample: Sample, scene: Int, date: Int) -> Sample {
   sample
 }
 
+// True if the scene's permit covers the nearest shooting day on this side, but not the date.
+fn stops_short(sample: Sample, scene: Int, date: Int, step: Int) -> Bool {
+  nearest = nearest_day(sample, date, step) else return false
+  sample.scenes[scene].is_permitted(nearest) and not sample.scenes[scene].is_permitted(date)
+}
+
 fn extra_day_offers(sample: Sample) -> List<Offer> {
   last = sample.days[sample.days.size - 1]
   var offers = List<Offer>(), extras = copy sample.spare_days
   if extras.is_empty() { extras.push(SampleDay { ..last, date: last.date + 1 }) }
+  sides: List<List<Int>> = [[], [-1], [1], [-1, 1]]
   for extra in extras {
     date = extra.date
-    var changed = Sample { ..sample, days: (sample.days + [extra]).sorted_by(day => day.date) }
-    offers.push(Offer { label: "Extra day", date, changed })
-    previous = nearest_day(sample, date, -1) else continue
-    var carried = ""
-    for id, scene in sample.scenes {
-      if scene.is_permitted(date) or not scene.is_permitted(previous) { continue }
-      carried += alphabet[id..id + 1]
-      changed = with_permit(changed, id, date)
-    }
+    for steps in sides {
+      var changed = Sample { ..sample, days: (sample.days + [extra]).sorted_by(day => day.date) }
+      var carried = ""
+      for id in 0..sample.scenes.size {
+        if not steps.any(step => stops_short(sample, id, date, step)) { continue }
+        carried += alphabet[id..id + 1]
+        changed = with_permit(changed, id, date)
+      }
 
-    if carried.is_empty() { continue }
-    offers.push(Offer { label: "Extra day, with permit for {carried}", date, changed })
+      if carried.is_empty() and not steps.is_empty() { continue }
+      label: Text = if steps.is_empty() {
+        "Extra day"
+      } else {
+        "Extra day, with permit for {carried}"
+      }
+
+      if offers.any(offer => offer.date == date and offer.label == label) { continue }
+      offers.push(Offer { label, date, changed })
+    }
   }
 
   offers
@@ -179,28 +193,75 @@ fn permit_offers(sample: Sample) -> List<Offer> {
   offers
 }
 
-test "the report values every extension and no other, largest gain first" (seed: u64) {
-  sample = each(Sample(seed), Sample.long(seed))
-  if sample.scenes.is_empty() { return }
+// The table's rows, without its headings and footnotes.
+fn value_rows(sample: Sample, seed: u64) -> List<Text> {
+  text = render(shoot_file.parse(sample.file(seed)))
+  lines = read_section(text, "VALUE OF AN EXTRA DAY OR A LONGER PERMIT")
+  footnotes = if sample.spare_days.is_empty() { 2 } else { 1 }
+  copy lines[1..lines.size - footnotes]
+}
+
+fn expected_rows(sample: Sample) -> List<Text> {
   best = sample.best_chance()
-  expected = (extra_day_offers(sample) + permit_offers(sample)).map(offer => {
+  var rows = (extra_day_offers(sample) + permit_offers(sample)).map(offer => {
     chance = offer.changed.best_chance()
     gain = chance.minus(best) else panic("an extension never does harm")
     "{offer.label} {dated(offer.date)} {chance.percent()} {gain.percent()} {gain.fraction()}"
   })
 
-  text = render(shoot_file.parse(sample.file(seed)))
-  lines = read_section(text, "VALUE OF AN EXTRA DAY OR A LONGER PERMIT")
-  footnotes = if sample.spare_days.is_empty() { 2 } else { 1 }
-  rows = lines[1..lines.size - footnotes]
-  expect rows.sorted() == expected.sorted()
-  gains = rows.map(row => Chance.parse(exact_gain(row)) else panic("a row ends with its gain"))
-  for row in 1..gains.size { expect not gains[row].is_above(gains[row - 1]) }
+  // Equal gains stay in the order in which the offers are made.
+  rows.sort_with((a, b) => exact_gain(a).is_above(exact_gain(b)))
+  rows
 }
 
-fn exact_gain(row: Str) -> Text {
+test "the report values every extension and no other, largest gain first" (seed: u64) {
+  sample = each(Sample(seed), Sample.long(seed))
+  if sample.scenes.is_empty() { return }
+  expect value_rows(sample, seed) == expected_rows(sample)
+}
+
+// Few generated shoots have permits that end and others that start at the same spare day.
+test "a spare day gets the right lines, however three permits lie around it" {
+  permits: List<List<(Int, Int)>> = [
+    [(1, 1)],
+    [(1, 2)],
+    [(1, 3)],
+    [(3, 4)],
+    [(4, 5)],
+    [(2, 2), (4, 4)],
+  ]
+  days = [1, 2, 4, 5].map(date => SampleDay { date, faces: [date, 0, 6 - date] })
+  scenes =
+    [each(permits), each(permits), each(permits)].map(permit => SampleScene { suits: [0], permit })
+  sample = Sample { days, spare_days: [SampleDay { date: 3, faces: [3, 0, 3] }], scenes }
+  expect value_rows(sample, 0) == expected_rows(sample)
+}
+
+fn exact_gain(row: Str) -> Chance {
   (_, some(gain)) = row.cut_last(' ') else panic("a row has several columns")
-  if gain.has('/') { gain } else { "{gain}/1" }
+  Chance.parse(if gain.has('/') { "{gain}" } else { "{gain}/1" })
+    else panic("a row ends with its gain")
+}
+
+// This doesn't depend on how permits are grouped, or on which side of the shoot the day is.
+test "a spare day that would rescue a rained-out scene never looks worthless" {
+  (spare, permit) = each(
+    ("2027-05-02", "2027-05-03"),
+    ("2027-04-20", "2027-05-03..2027-05-09"),
+    ("2027-05-04", "2027-05-03"),
+    ("2027-05-04", "2027-05-06"),
+    ("2027-05-04", "2027-05-03 2027-05-05..2027-05-06"),
+    ("2027-05-07", "2027-05-06"),
+    ("9999-12-31", "2027-05-01..2027-05-09"),
+  )
+  text = render(shoot_file.parse("""
+    weather sun rain
+    day 2027-05-03 rain 100%
+    day 2027-05-06 rain 100%
+    spare {spare} sun 100%
+    scene Beach | sun | {permit}
+    """))
+  expect text.contains("{spare}    100%  100%  1\n")
 }
 
 test "the report gives the shoot's dates, and the scene that each letter stands for" (seed: u64) {

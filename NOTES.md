@@ -2,7 +2,6 @@
 
 ## Open questions
 - **Is a wait of minutes acceptable for a large shoot?** Every extension is planned from scratch before anything is printed (README.md has times). So 20 scenes in 12 days take 3 minutes to be called impossible. The chance could be printed first, or the table of values made optional.
-- **Should a spare day also be valued with permits that start just after it?** Only those that end just before it are carried over. So a sunny spare day before the shoot shows no gain if the permits start with the shoot, though it might rescue the shoot with them.
 
 ## Rules that must always hold
 1. No scene is scheduled twice.
@@ -13,6 +12,7 @@
 6. An impossible shoot has a chance of exactly zero, and a possible one never does.
 7. The sheet has a best call for every morning that it can lead to.
 8. Every extra day and longer permit is valued, and its gain is exactly what that change alone adds.
+9. Every extra day is valued alone, with its ending permits, with its starting permits and with both, and no line is given twice.
 
 ## Other rules
 - Days are independent: one day's weather says nothing about another's.
@@ -22,9 +22,10 @@
 - Between choices with equal chances, shooting beats waiting. Then the scene that suits the fewest kinds of weather goes first, and then the one that's listed first.
 - The sheet has rows only for mornings that following it can reach. It stops once the shoot is finished or lost, and leaves out weather that has no chance that day. A crew that departs from it lists the remaining days and scenes, and runs the command again.
 - Percentages are rounded half up to two places, but only an exact 0 or 1 prints as 0% or 100%. Others print as <0.01% or >99.99%.
-- A gain is in percentage points, and the largest comes first.
+- A gain is in percentage points, and the largest comes first. Among equal gains, extra days come first, by date and then alone, ending, starting and both. Longer permits follow, by scene and then by date.
 - A longer permit adds one shooting day: the nearest before or after one of the permit's ranges.
-- An extra day leaves the permits as they are. If some cover the shooting day before it but not the day itself, a second line values the day with those permits carried over.
+- An extra day's ending permits cover the nearest shooting day before it, and its starting permits the nearest after it, but neither covers the day itself. A spare day isn't a shooting day. On a line that names them, each gains just that one date.
+- An extra day's line is left out if its group of permits is empty, or has the same scenes as an earlier line for that day. A line's letters are in order, with none twice.
 - An impossible shoot gets a reason and the values of extensions, but no sheet.
 - Lines end with LF or CR LF. Any other line break between two pieces of text is refused, even in a comment.
 - A kind of weather can't be called `any`, or have `|`, `,` or `#` in its name. It's matched exactly, so `Sun` isn't `sun`.

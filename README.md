@@ -63,6 +63,10 @@ lower than the one that's printed.
 Dates are written as 2027-05-03. Blank lines, and lines that start with `#`, are skipped. A comment
 needs a line of its own.
 
+An extra day is valued alone, with its *ending* permits, with its *starting* permits, and with both.
+Ending permits cover the nearest shooting day before it, and starting permits the nearest after it,
+but not the day itself. Each gains just that one date.
+
 A permit belongs to one scene, and a longer permit is valued for one scene at a time. That can
 understate a longer permit for a location that several scenes share.
 
@@ -112,8 +116,8 @@ lists the claims.
 **Extra days and longer permits,** before they're turned into text (src/extensions.stet,
 src/extension_rules.stet)
 
-- Every spare day is valued, or the day after the last if there are none. It's valued alone, and
-  with all the permits that cover the shooting day before it but not the day itself.
+- Every spare day is valued, or the day after the last if there are none. It's valued alone, with
+  all its ending permits, with all its starting permits, and with both groups together.
 - Each scene's permit is valued with the nearest shooting day on each side of each of its ranges,
   unless it covers that day already, and with no other.
 - Each chance is the best for the shoot with just that change, and its gain is exact.

@@ -17,22 +17,24 @@ K  Attic letters     any         not needed
 L  Police station    any         not needed
 
 VALUE OF AN EXTRA DAY OR A LONGER PERMIT
-Change                        Date            Chance   Gain  Exact gain
-Extra day, with permit for D  Sun 2027-05-09  87.56%  5.01%  10015063343967/200000000000000
-Extra day                     Sun 2027-05-09  85.72%  3.17%  25363986766971/800000000000000
-Extra day, with permit for F  Tue 2027-05-18  85.30%  2.75%  440542312579/16000000000000
-Extra day                     Tue 2027-05-18  85.05%  2.50%  20018945844707/800000000000000
-Permit for Lighthouse dawn    Fri 2027-05-14  84.98%  2.43%  3883625549307/160000000000000
-Permit for Fish market        Mon 2027-05-17  84.03%  1.48%  1182729740991/80000000000000
-Permit for Fish market        Thu 2027-05-13  83.87%  1.32%  2106520878639/160000000000000
-Permit for Fish market        Fri 2027-05-07  83.64%  1.09%  869810657877/80000000000000
-Permit for Fish market        Mon 2027-05-10  83.14%  0.59%  18724086243/3200000000000
-Permit for Harbor chase       Sat 2027-05-08  83.07%  0.52%  10423347381/2000000000000
-Permit for Lighthouse dawn    Sat 2027-05-08  82.73%  0.18%  9028475631/5000000000000
-Permit for Churchyard         Wed 2027-05-12  82.68%  0.12%  308749023/250000000000
-Permit for Ferry arrival      Mon 2027-05-10  82.64%  0.09%  3708340839/4000000000000
-Permit for Churchyard         Tue 2027-05-04  82.62%  0.07%  52894218141/80000000000000
-Permit for Pub argument       Thu 2027-05-13  82.55%     0%  0
+Change                         Date            Chance   Gain  Exact gain
+Extra day, with permit for CD  Sun 2027-05-09  90.44%  7.89%  63090848088231/800000000000000
+Extra day, with permit for C   Sun 2027-05-09  89.57%  7.02%  7019161223187/100000000000000
+Extra day, with permit for D   Sun 2027-05-09  87.56%  5.01%  10015063343967/200000000000000
+Extra day                      Sun 2027-05-09  85.72%  3.17%  25363986766971/800000000000000
+Extra day, with permit for F   Tue 2027-05-18  85.30%  2.75%  440542312579/16000000000000
+Extra day                      Tue 2027-05-18  85.05%  2.50%  20018945844707/800000000000000
+Permit for Lighthouse dawn     Fri 2027-05-14  84.98%  2.43%  3883625549307/160000000000000
+Permit for Fish market         Mon 2027-05-17  84.03%  1.48%  1182729740991/80000000000000
+Permit for Fish market         Thu 2027-05-13  83.87%  1.32%  2106520878639/160000000000000
+Permit for Fish market         Fri 2027-05-07  83.64%  1.09%  869810657877/80000000000000
+Permit for Fish market         Mon 2027-05-10  83.14%  0.59%  18724086243/3200000000000
+Permit for Harbor chase        Sat 2027-05-08  83.07%  0.52%  10423347381/2000000000000
+Permit for Lighthouse dawn     Sat 2027-05-08  82.73%  0.18%  9028475631/5000000000000
+Permit for Churchyard          Wed 2027-05-12  82.68%  0.12%  308749023/250000000000
+Permit for Ferry arrival       Mon 2027-05-10  82.64%  0.09%  3708340839/4000000000000
+Permit for Churchyard          Tue 2027-05-04  82.62%  0.07%  52894218141/80000000000000
+Permit for Pub argument        Thu 2027-05-13  82.55%     0%  0
 Each line is one change on its own, so the gains can't be added together.
 
 DECISION SHEET

@@ -2,7 +2,7 @@
 // extensions.stet refer to it.
 import time { Date }
 import ./chance { Chance }
-import ./extensions { Extension, Valuation }
+import ./extensions { Extension, Group, Valuation }
 import ./optimal { all_weight, best_weight }
 import ./scene_set { SceneId }
 import ./shoot { Day, Scene, Shoot, Span, has_date }
@@ -36,20 +36,20 @@ pub spec fn permit_starts_after(days: [Day], scene: Scene, date: Date) -> Bool {
   }
 }
 
-// The permits that an extra day is valued with.
-pub table Group | has_ending: Bool | has_starting: Bool {
-  alone    | false | false
-  ending   | true  | false
-  starting | false | true
-  both     | true  | true
+// This doesn't read Group's columns, so that a slip in that table fails the proof.
+pub spec fn is_in_group(days: [Day], scene: Scene, date: Date, group: Group) -> Bool {
+  match group {
+    :alone => false
+    :ending => permit_ends_before(days, scene, date)
+    :starting => permit_starts_after(days, scene, date)
+    :both => permit_ends_before(days, scene, date) or permit_starts_after(days, scene, date)
+  }
 }
 
 pub spec fn lists_group(shoot: Shoot, date: Date, group: Group, scenes: [SceneId]) -> Bool {
   every id: SceneId {
-    scenes.has(id) == (id < shoot.scenes.size and (
-      (group.has_ending and permit_ends_before(shoot.days, shoot.scenes[id], date))
-        or (group.has_starting and permit_starts_after(shoot.days, shoot.scenes[id], date))
-    ))
+    scenes.has(id)
+      == (id < shoot.scenes.size and is_in_group(shoot.days, shoot.scenes[id], date, group))
   }
 }
 

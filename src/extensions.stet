@@ -3,17 +3,26 @@ import time { Date }
 import ./chance { Chance }
 import ./extension_rules {
   has_every_extra_day, has_just_the_longer_permits, gains_only, is_beside_span, is_best_chance,
-  is_extended, is_right_value, permits_gain, is_day_on_offer, lengthens_permit,
-  lists_group, offers_day, permit_ends_before,
+  is_extended, is_right_value, permits_gain, is_day_on_offer, lengthens_permit, lists_group,
+  offers_day,
 }
 import ./plan { Plan }
 import ./scene_set { SceneId }
 import ./shoot { Day, Scene, Shoot, Span, has_date, is_in_date_order }
 
-// An extra day may come with some scenes' permits, carried over from the shooting day before it.
+// An extra day may come with some scenes' permits, carried over from the shooting days beside it.
 pub type Extension =
   | extra_day(day: Day, carried: List<SceneId>)
   | longer_permit(scene: SceneId, date: Date)
+
+// The permits that an extra day is valued with, in the order of its lines. An ending permit covers
+// the shooting day before it, and a starting one the shooting day after, but not the day itself.
+pub table Group | has_ending: Bool | has_starting: Bool {
+  alone         | false            | false
+  ending        | true             | false
+  starting      | false            | true
+  both          | true             | true
+}
 
 pub data Valuation { extension: Extension, chance: Chance, gain: Chance }
 
@@ -53,8 +62,8 @@ fn all_on_offer(shoot: Shoot) -> List<Extension> {
   extra_days(shoot) + longer_permits(shoot)
 }
 
-// If permits end with the shoot, neither a day nor a permit is worth anything without the other.
-// So a day is also valued together with the permits that stop just before it.
+// If permits start or end with the shoot, neither a day nor a permit is worth anything without the
+// other. So a day is also valued together with the permits that stop just short of it.
 fn extra_days(shoot: Shoot) -> List<Extension> {
   proved require shoot.has_valid_calendar()
   claim every extension in result {
@@ -68,9 +77,9 @@ fn extra_days(shoot: Shoot) -> List<Extension> {
   for done, day in days {
     invariant every earlier in days[..done] { offers_day(shoot, extensions, earlier) }
 
-    extensions.push(:extra_day(day, []))
-    carried = permits_ending_before(shoot, day.date)
-    if not carried.is_empty() { extensions.push(:extra_day(day, carried)) }
+    for group in Group.all {
+      extensions.push_unique(:extra_day(day, permits_in(shoot, day.date, group)))
+    }
   }
 
   extensions
@@ -91,17 +100,21 @@ fn days_on_offer(shoot: Shoot) -> List<Day> {
   shoot.spare_days
 }
 
-fn permits_ending_before(shoot: Shoot, date: Date) -> List<SceneId> {
+fn permits_in(shoot: Shoot, date: Date, group: Group) -> List<SceneId> {
   proved require is_in_date_order(shoot.days)
-  claim lists_group(shoot, date, :ending, result)
+  claim lists_group(shoot, date, group, result)
 
-  previous = shoot.days.last_where(day => day.date < date) else return []
-  var ending = List<SceneId>()
+  previous = shoot.days.last_where(day => day.date < date)
+  next = shoot.days.first_where(day => day.date > date)
+  var carried = List<SceneId>()
   for id, scene in shoot.scenes {
-    if scene.is_permitted(previous.date) and not scene.is_permitted(date) { ending.push(id) }
+    if scene.is_permitted(date) { continue }
+    is_ending = previous is some(day) and scene.is_permitted(day.date)
+    is_starting = next is some(day) and scene.is_permitted(day.date)
+    if (group.has_ending and is_ending) or (group.has_starting and is_starting) { carried.push(id) }
   }
 
-  ending
+  carried
 }
 
 fn longer_permits(shoot: Shoot) -> List<Extension> {

@@ -120,6 +120,7 @@ src/extension_rules.stet)
   all its ending permits, with all its starting permits, and with both groups together.
 - Each scene's permit is valued with the nearest shooting day on each side of each of its ranges,
   unless it covers that day already, and with no other.
+- There's no other line, and none is given twice. A line's scenes are in order, with none twice.
 - Each chance is the best for the shoot with just that change, and its gain is exact.
 
 **Showing a chance** (src/chance.stet)
@@ -135,7 +136,7 @@ src/extension_rules.stet)
 - **The report's text:** which number, date, name or letter goes where, that fractions are in lowest
   terms, and the heading and reason for an impossible shoot. So are the exit codes.
 - **Order and extras:** how ties are broken, that the largest gain comes first, and that there's no
-  needless row on the sheet or among the values.
+  needless row on the sheet.
 
 The tests write generated shoots of up to 6 scenes and 17 days as files, with spare days, and read
 the printed report as a user would. They follow its sheet through every run of weather, and compare

@@ -46,8 +46,9 @@ pub spec fn is_in_group(days: [Day], scene: Scene, date: Date, group: Group) -> 
   }
 }
 
+// These are just the group's scenes, in order and with none twice.
 pub spec fn lists_group(shoot: Shoot, date: Date, group: Group, scenes: [SceneId]) -> Bool {
-  every id: SceneId {
+  every later in 1..scenes.size { scenes[later - 1] < scenes[later] } and every id: SceneId {
     scenes.has(id)
       == (id < shoot.scenes.size and is_in_group(shoot.days, shoot.scenes[id], date, group))
   }
@@ -73,6 +74,31 @@ pub spec fn offers_day(shoot: Shoot, extensions: [Extension], day: Day) -> Bool 
 pub spec fn has_every_extra_day(shoot: Shoot, extensions: [Extension]) -> Bool {
   every day: Day {
     if is_day_on_offer(shoot, day) { offers_day(shoot, extensions, day) }
+  }
+}
+
+// What a line says of its change: the date, and the scenes that go with the day or the permit.
+pub spec fn is_same_line(a: Extension, b: Extension) -> Bool {
+  if a is :extra_day(day, carried) and b is :extra_day(other_day, other_carried) {
+    return day.date == other_day.date and carried == other_carried
+  }
+
+  a == b
+}
+
+pub spec fn repeats_no_line(extensions: [Extension]) -> Bool {
+  every later in 0..extensions.size {
+    every earlier in 0..later { not is_same_line(extensions[earlier], extensions[later]) }
+  }
+}
+
+// An extra day is only listed if it's on offer, and only with one of its groups of permits.
+pub spec fn has_no_other_extra_day(shoot: Shoot, extensions: [Extension]) -> Bool {
+  every extension in extensions {
+    if extension is :extra_day(day, carried) {
+      is_day_on_offer(shoot, day)
+        and any group: Group { lists_group(shoot, day.date, group, carried) }
+    }
   }
 }
 

@@ -4,7 +4,7 @@ import ./chance { Chance }
 import ./extension_rules {
   has_every_extra_day, has_just_the_longer_permits, gains_only, is_beside_span, is_best_chance,
   is_extended, is_right_value, permits_gain, is_day_on_offer, lengthens_permit, lists_group,
-  offers_day,
+  offers_day, has_no_other_extra_day, repeats_no_line,
 }
 import ./plan { Plan }
 import ./scene_set { SceneId }
@@ -59,6 +59,9 @@ fn all_on_offer(shoot: Shoot) -> List<Extension> {
   claim has_every_extra_day(shoot, result)
     and has_just_the_longer_permits(shoot.days, shoot.scenes, result)
 
+  // **Nothing needless.** No other extra day is offered, and no line is given twice.
+  claim has_no_other_extra_day(shoot, result) and repeats_no_line(result)
+
   extra_days(shoot) + longer_permits(shoot)
 }
 
@@ -71,6 +74,7 @@ fn extra_days(shoot: Shoot) -> List<Extension> {
   }
 
   claim has_every_extra_day(shoot, result)
+  claim has_no_other_extra_day(shoot, result) and repeats_no_line(result)
 
   var extensions = List<Extension>()
   days = days_on_offer(shoot)
@@ -89,6 +93,7 @@ fn extra_days(shoot: Shoot) -> List<Extension> {
 fn days_on_offer(shoot: Shoot) -> List<Day> {
   proved require shoot.has_valid_calendar()
   claim every day in result { not has_date(shoot.days, day.date) }
+  claim result.all_distinct(day => day.date)
   claim every day: Day { result.has(day) == is_day_on_offer(shoot, day) }
 
   if shoot.spare_days.is_empty()
@@ -121,6 +126,7 @@ fn longer_permits(shoot: Shoot) -> List<Extension> {
   proved require is_in_date_order(shoot.days)
   claim every extension in result { extension is :longer_permit(_, _) }
   claim has_just_the_longer_permits(shoot.days, shoot.scenes, result)
+  claim repeats_no_line(result)
 
   var extensions = List<Extension>()
   for id, scene in shoot.scenes {
@@ -137,6 +143,7 @@ fn longer_permits(shoot: Shoot) -> List<Extension> {
 fn dates_beside_permit(scene: Scene, days: [Day]) -> List<Date> {
   proved require is_in_date_order(days)
   claim every date: Date { result.has(date) == lengthens_permit(days, scene, date) }
+  claim result.all_distinct(date => date)
 
   spans = scene.permit else return []
   var dates = Set<Date>()

@@ -26,9 +26,11 @@ pub data Shoot {
 
 pub type Scenes = List<Scene> where it.size <= max_scenes
 
-// The days are in date order with none twice, and no spare day is one of them.
+// The days are in date order, and no date is listed twice, whether as a day or as a spare day.
 pub spec fn Shoot.has_valid_calendar(self) -> Bool {
-  is_in_date_order(@days) and every spare in @spare_days { not has_date(@days, spare.date) }
+  is_in_date_order(@days)
+    and @spare_days.all_distinct(spare => spare.date)
+    and every spare in @spare_days { not has_date(@days, spare.date) }
 }
 
 pub spec fn is_in_date_order(days: [Day]) -> Bool {

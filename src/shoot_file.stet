@@ -33,6 +33,7 @@ pub fn parse(text: Str) -> Shoot {
 
 spec fn has_distinct_dates(shoot: Shoot) -> Bool {
   shoot.days.all_distinct(day => day.date)
+    and shoot.spare_days.all_distinct(spare => spare.date)
     and every spare in shoot.spare_days { not has_date(shoot.days, spare.date) }
 }
 

@@ -72,11 +72,12 @@ test "bad input gets a message and an exit code" with scenarios {
   })
 }
 
-test "a reader that goes away ends the tool with 141" with scenarios {
+test "a reader that's gone before the first part is written stops the tool with 3" with scenarios {
   with_tool(() => {
     process = start_command("shoot")
     process.close_output()
-    expect process.wait_for_exit(1m) == 141
+    expect process.wait_for_exit(1m) == 3
+    expect process.stderr().starts_with("coverset: the output is incomplete: ")
   })
 }
 

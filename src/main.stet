@@ -2,6 +2,7 @@
 import cli
 import io
 import system
+import ./extensions
 import ./report
 import ./shoot_file
 
@@ -20,6 +21,9 @@ Options is cli.Cli { file as "FILE" }
 const exit_mistake: u8 = 1
 const exit_unreadable: u8 = 2
 const exit_output_lost: u8 = 3
+
+// **The chance doesn't wait.** Nothing is valued until output has been written, with no buffer.
+claim before extensions.value(_, _) { io.write_stdout returned _ }
 
 fn complain(exit_code: u8, message: Str) -> u8 {
   io.report(exit_code, "coverset: {system.unquoted_line(message)}")

@@ -1,7 +1,7 @@
 # Notes
 
 ## Open questions
-- **Is a wait of minutes acceptable for a large shoot?** Every extension is planned from scratch before anything is printed (README.md has times). So 20 scenes in 12 days take 3 minutes to be called impossible. The chance could be printed first, or the table of values made optional.
+None.
 
 ## Rules that must always hold
 1. No scene is scheduled twice.
@@ -13,6 +13,7 @@
 7. The sheet has a best call for every morning that it can lead to.
 8. Every extra day and longer permit is valued, and its gain is exactly what that change alone adds.
 9. Every extra day is valued alone, with its ending permits, with its starting permits and with both, and no line is given twice.
+10. Everything above the table of values is written before any extra day or longer permit is valued. A description with a mistake prints nothing on standard output.
 
 ## Other rules
 - Days are independent: one day's weather says nothing about another's.

@@ -72,7 +72,8 @@ understate a longer permit for a location that several scenes share.
 
 The shoot is planned again for each line in the table of values, so the time grows with the days,
 the spare days and the separate dates or ranges in the permits. Each further scene doubles it, and
-the limit is 20. Nothing is printed until the end, even for an impossible shoot.
+the limit is 20. Everything above that table, including the chance, is printed before any of its
+lines is valued.
 
 | Scenes | Days | Each scene's permit | Time |
 |-|-|-|-|
@@ -83,7 +84,9 @@ the limit is 20. Nothing is printed until the end, even for an impossible shoot.
 | 20 | 24 | one range | 6 minutes, and 3 GB |
 
 The exit code is 0 for a report, even of an impossible shoot, 1 for a mistake in the description,
-2 for a wrong argument or an unreadable file, and 3 if the output couldn't be written.
+2 for a wrong argument or an unreadable file, and 3 if the output couldn't be written. If the part
+above the table can't be written, even to a closed pipe, the command stops there with 3. A reader
+that leaves after that part, as `head` does, ends it quietly with 141.
 
 ## What's proved
 
@@ -123,6 +126,11 @@ src/extension_rules.stet)
 - There's no other line, and none is given twice. A line's scenes are in order, with none twice.
 - Each chance is the best for the shoot with just that change, and its gain is exact.
 
+**Printing** (src/main.stet)
+
+- No extra day or longer permit is valued until the report's first part has been written to standard
+  output, with no buffer. That this part is all that's above the table is only tested.
+
 **Showing a chance** (src/chance.stet)
 
 - A fraction is written exactly. A percentage is 0% just when the chance is zero, and 100% only when
@@ -148,4 +156,5 @@ the example has to match examples/lighthouse.report, so save that again if you c
 The proofs of exactness rely on two checks that are made on every call: that dividing by a common
 factor leaves no remainder, and that a chance has a denominator above zero and is at most 1. Every
 run also checks that no extra day or longer permit lowers the chance. A check that failed would stop
-the command before it printed a report.
+the command with exit code 101, though the part above the table of values may have been printed by
+then.

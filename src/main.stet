@@ -3,6 +3,7 @@ import cli
 import io
 import system
 import ./extensions
+import ./plan { Plan }
 import ./report
 import ./shoot_file
 
@@ -22,11 +23,20 @@ const exit_mistake: u8 = 1
 const exit_unreadable: u8 = 2
 const exit_output_lost: u8 = 3
 
-// **The chance doesn't wait.** Nothing is valued until output has been written, with no buffer.
-claim before extensions.value(_, _) { io.write_stdout returned _ }
+// **The chance doesn't wait.** Nothing is valued until the report's first part has been written.
+claim before extensions.value(_, _) {
+  any report.first_part(_) returned text { io.write_stdout(text.bytes) returned _ }
+}
 
 fn complain(exit_code: u8, message: Str) -> u8 {
   io.report(exit_code, "coverset: {system.unquoted_line(message)}")
+}
+
+// The first part is written with no buffer, and any failure stops the work. A reader that leaves
+// after that, as `head` does, ends the command quietly.
+fn print_report(plan: Plan) {
+  io.write_stdout(report.first_part(plan))
+  io.with_stdout(print => print(report.second_part(plan)))
 }
 
 fn main() -> u8 {
@@ -37,7 +47,7 @@ fn main() -> u8 {
 
   text = input.utf8() else return complain(exit_mistake, "the input isn't UTF-8 text")
   shoot = shoot_file.parse(text) catch mistake { return complain(exit_mistake, mistake.describe()) }
-  io.with_stdout(print => print(report.render(shoot))) catch e {
+  print_report(Plan(shoot)) catch e {
     return complain(exit_output_lost, "the output is incomplete: {e}")
   }
 

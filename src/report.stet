@@ -8,17 +8,20 @@ import ./scene_set { SceneId }
 import ./sheet { Call, Page }
 import ./shoot { Day, Scene, Shoot, Span }
 
-pub fn render(shoot: Shoot) -> Text {
-  require not shoot.days.is_empty()
-  proved require shoot.has_valid_calendar()
+// Everything above the table of values. It needs no more planning, so it can be printed at once.
+pub fn first_part(plan: Plan) -> Text {
+  require not plan.shoot.days.is_empty()
 
-  plan = Plan(shoot)
   var sections: List<Text> = [summary(plan)]
-  is_possible = not plan.chance().is_zero()
-  if not is_possible { sections.push(obstacles(shoot)) }
-  sections.push(scene_key(shoot))
-  sections.push(value_table(plan))
-  if is_possible { sections.push(decision_sheet(plan)) }
+  if plan.chance().is_zero() { sections.push(obstacles(plan.shoot)) }
+  sections.push(scene_key(plan.shoot))
+  "{sections.join("\n")}\n"
+}
+
+// The table of values, which plans the shoot again for each line, and then the sheet.
+pub fn second_part(plan: Plan) -> Text {
+  var sections: List<Text> = [value_table(plan)]
+  if not plan.chance().is_zero() { sections.push(decision_sheet(plan)) }
   sections.join("\n")
 }
 

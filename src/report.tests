@@ -10,6 +10,11 @@ const calendar = """
 
 const alphabet = "ABCDEFGHIJKLMNOPQRST"
 
+fn render(shoot: Shoot) -> Text {
+  plan = Plan(shoot)
+  first_part(plan) + second_part(plan)
+}
+
 fn report_on(lines: Str) -> Text { render(shoot_file.parse("{calendar}\n{lines}")) }
 
 test "an impossible shoot says what's in the way" {

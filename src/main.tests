@@ -72,6 +72,15 @@ test "bad input gets a message and an exit code" with scenarios {
   })
 }
 
+test "the first control character in a line is named by its code point" with scenarios {
+  (name, code) = each(("Market\u{200f} 2", "U+200F"), ("Mar\u{1b}ket\u{200f}", "U+001B"))
+  input = "weather sun rain\nday 2027-05-03 sun 60% rain 40%\nscene {name} | any\n"
+  stderr = "coverset: line 3: there's a control character ({code}) in this line\n"
+  with_tool(() => {
+    expect run_command("", input: input) == CommandResult { exit_code: 1, stderr }
+  })
+}
+
 test "a reader that's gone before the first part is written stops the tool with 3" with scenarios {
   with_tool(() => {
     process = start_command("shoot")

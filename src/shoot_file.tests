@@ -59,7 +59,7 @@ const bad_lines: List<(Text, Text)> = [
   ("scene Pier | sun sun", "'sun' is listed twice"),
   ("scene Pier | sun | 2027-05-04..2027-05-03", "'2027-05-04..2027-05-03' ends before it starts"),
   ("scene Pier | sun | 2027-05-04..", "expected a date such as 2027-05-03, but found ''"),
-  ("scene Pier\u{1b}[2J | sun", "there's a control character in this line"),
+  ("scene Pier\u{1b}[2J | sun", "there's a control character (U+001B) in this line"),
 ]
 
 test "a mistake is reported with its line" {

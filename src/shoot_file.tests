@@ -151,3 +151,21 @@ test "nothing invisible makes a repeated scene a new one" {
     expect complaint("{valid}\nscene {name} | sun") == "line 9: '{name}' is listed twice"
   }
 }
+
+// Spaces and line breaks are left out, since those have rules of their own.
+test "every control character is named, wherever it is in a line and whichever follows it" {
+  line = each("_scene Pier | sun", "scene Café\t_ | sun\u{7f}", "day 2027-05-06 sun 100%_\u{1}")
+  controls = List
+    .filled_by(0x110000, code => code)
+    .filter_map(code => Char.of(u32(code)))
+    .filter(char => char.is_unsafe_to_print() and not char.is_space())
+  for control in controls {
+    message = complaint("{valid}\n{line.replace("_", "{control}")}")
+    digits = message.strip_prefix("line 9: there's a control character (U+")
+        ?.strip_suffix(") in this line")
+      else ""
+    expect digits.parse_digits(16) is some(code) and code == Int(control)
+    expect digits == digits.upper_ascii()
+    expect digits.size == 4 or (digits.size > 4 and not digits.starts_with("0"))
+  }
+}

@@ -29,6 +29,7 @@ None.
 - An extra day's line is left out if its group of permits is empty, or has the same scenes as an earlier line for that day. A line's letters are in order, with none twice.
 - An impossible shoot gets a reason and the values of extensions, but no sheet.
 - Lines end with LF or CR LF. Any other line break between two pieces of text is refused, even in a comment.
+- A line with a control character or a mark of text direction is refused, unless it's a comment. The message names the first one by its code point, in at least four upper-case hex digits.
 - A kind of weather can't be called `any`, or have `|`, `,` or `#` in its name. It's matched exactly, so `Sun` isn't `sun`.
 - A shoot needs at least one day and one scene. A date or a scene's name that's listed twice is refused, and names that differ only in case, spacing or invisible characters are the same.
 - Every kind of space, such as a no-break one, is read as a plain space.

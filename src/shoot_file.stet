@@ -47,8 +47,9 @@ fn add_line(edit shoot: Shoot, raw_line: Str) {
 
   line = unicode.words(raw_line).join(" ")
   if line.is_empty() or line.starts_with("#") { return }
-  if line.char_list().any(char => char.is_unsafe_to_print()) {
-    fail Mistake { message: "there's a control character in this line" }
+  if line.char_list().first_where(char => char.is_unsafe_to_print()) is some(control) {
+    code_point = "U+{Int(control).hex(4).upper_ascii()}"
+    fail Mistake { message: "there's a control character ({code_point}) in this line" }
   }
 
   (keyword, after_keyword) = line.cut(' ')

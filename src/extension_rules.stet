@@ -60,15 +60,17 @@ pub spec fn is_day_on_offer(shoot: Shoot, day: Day) -> Bool {
   last.date.plus_days(1) == day.date and day.weights == last.weights
 }
 
+pub spec fn offers_group(shoot: Shoot, extensions: [Extension], day: Day, group: Group) -> Bool {
+  any extension in extensions {
+    extension is :extra_day(extra, carried)
+      and extra == day
+      and lists_group(shoot, day.date, group, carried)
+  }
+}
+
 // The day is listed with each group of permits. Groups that have the same scenes share a line.
 pub spec fn offers_day(shoot: Shoot, extensions: [Extension], day: Day) -> Bool {
-  every group: Group {
-    any extension in extensions {
-      extension is :extra_day(extra, carried)
-        and extra == day
-        and lists_group(shoot, day.date, group, carried)
-    }
-  }
+  every group: Group { offers_group(shoot, extensions, day, group) }
 }
 
 pub spec fn has_every_extra_day(shoot: Shoot, extensions: [Extension]) -> Bool {

@@ -4,7 +4,7 @@ import ./chance { Chance }
 import ./extension_rules {
   has_every_extra_day, has_just_the_longer_permits, gains_only, is_beside_span, is_best_chance,
   is_extended, is_right_value, permits_gain, is_day_on_offer, lengthens_permit, lists_group,
-  offers_day, has_no_other_extra_day, repeats_no_line,
+  offers_day, offers_group, has_no_other_extra_day, repeats_no_line,
 }
 import ./plan { Plan }
 import ./scene_set { SceneId }
@@ -81,7 +81,11 @@ fn extra_days(shoot: Shoot) -> List<Extension> {
   for done, day in days {
     invariant every earlier in days[..done] { offers_day(shoot, extensions, earlier) }
 
-    for group in Group.all {
+    for position, group in Group.all {
+      invariant every seen: Group {
+        if Int(seen) < position { offers_group(shoot, extensions, day, seen) }
+      }
+
       extensions.push_unique(:extra_day(day, permits_in(shoot, day.date, group)))
     }
   }

@@ -13,21 +13,28 @@ None.
 7. The sheet has a best call for every morning that it can lead to.
 8. Every extra day and longer permit is valued, and its gain is exactly what that change alone adds.
 9. Every extra day is valued alone, with its ending permits, with its starting permits and with both, and no line is given twice.
-10. Everything above the table of values is written before any extra day or longer permit is valued. A description with a mistake prints nothing on standard output.
+10. Everything above the table of values is written before any extra day or longer permit is valued, and before any expected cost is worked out. A description with a mistake prints nothing on standard output.
+11. Costs never lower the chance of finishing, and no way of choosing with that chance has a lower expected cost. Every call is legal, starred or not.
+12. The expected cost and each scene's chance of being unshot are exactly what I get by following the sheet. Each saving is exactly what that change alone saves.
+13. A shoot with no pickup line has no costs, savings or stars in its report, and spends no time on them.
 
 ## Other rules
 - Days are independent: one day's weather says nothing about another's.
 - A shoot has at most 20 scenes, and more are refused.
 - With no spare day listed, the extra day is the day after the last, and has the last day's forecast.
 - A permit belongs to one scene, so a longer permit is valued for one scene at a time.
-- Between choices with equal chances, shooting beats waiting. Then the scene that suits the fewest kinds of weather goes first, and then the one that's listed first.
-- The sheet has rows only for mornings that following it can reach. It stops once the shoot is finished or lost, and leaves out weather that has no chance that day. A crew that departs from it lists the remaining days and scenes, and runs the command again.
+- Between choices with equal chances, even of zero, the lowest expected cost goes first, if there are pickup lines. Then shooting beats waiting. Then the scene that suits the fewest kinds of weather goes first, and then the one that's listed first.
+- The sheet has rows only for mornings that following it can reach. It stops once the shoot is finished, or with no pickup line once it's lost, and leaves out weather that has no chance that day. A crew that departs from it lists the remaining days and scenes, and runs the command again.
 - Percentages are rounded half up to two places, but only an exact 0 or 1 prints as 0% or 100%. Others print as <0.01% or >99.99%.
-- A gain is in percentage points, and the largest comes first. Among equal gains, extra days come first, by date and then alone, ending, starting and both. Longer permits follow, by scene and then by date.
+- A gain is in percentage points, and the largest comes first. Among equal gains, the larger exact saving comes first. Then extra days come first, by date and then alone, ending, starting and both. Longer permits follow, by scene and then by date.
 - A longer permit adds one shooting day: the nearest before or after one of the permit's ranges.
 - An extra day's ending permits cover the nearest shooting day before it, and its starting permits the nearest after it, but neither covers the day itself. A spare day isn't a shooting day. On a line that names them, each gains just that one date.
 - An extra day's line is left out if its group of permits is empty, or has the same scenes as an earlier line for that day. A line's letters are in order, with none twice.
-- An impossible shoot gets a reason and the values of extensions, but no sheet.
+- An impossible shoot gets a reason and the values of extensions. It gets a sheet only if it has a pickup line.
+- Expected costs and savings have two places, with halves rounded away from zero. A negative saving keeps its sign, even as -0.00.
+- Under PICKUPS, the scene with the largest exact chance of being unshot comes first, and ties go by letter.
+- A cost may have leading zeros. A pickup line with no name is accepted even if every scene has its own.
+- Pickup lines are matched to scenes once the whole file is read. So a line that can't be read is reported first, then the first pickup line that's repeated or names no scene, and then a scene with no cost.
 - Lines end with LF or CR LF. Any other line break between two pieces of text is refused, even in a comment.
 - A line with a control character or a mark of text direction is refused, unless it's a comment. The message names the first one by its code point, in at least four upper-case hex digits.
 - A kind of weather can't be called `any`, or have `|`, `,` or `#` in its name. It's matched exactly, so `Sun` isn't `sun`.

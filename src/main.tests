@@ -301,3 +301,25 @@ test "a spare day isn't a shooting day, so permits are carried across it" with s
     """
   expect_report(input, expected)
 }
+
+test "a mistake in the pickups prints no report" with scenarios {
+  calendar = "weather sun rain\nday 2027-05-03 sun 60% rain 40%\nday 2027-05-04 sun 50% rain 50%"
+  (lines, message) = each(
+    (
+      "pickup 500 | Harbour\nscene Harbor | sun\nscene Kitchen | any\npickup 100",
+      "line 4: no scene is called 'Harbour'",
+    ),
+    (
+      "scene Harbor | sun\nscene Kitchen | any\npickup 500 | Harbor",
+      "'Kitchen' has no pickup cost",
+    ),
+    (
+      "scene Harbor | sun\npickup 500 | Harbor\npickup 500 | HARBOR",
+      "line 6: 'HARBOR' already has a pickup line",
+    ),
+  )
+  with_tool(() => {
+    expect run_command("", input: "{calendar}\n{lines}\n")
+      == CommandResult { exit_code: 1, stderr: "coverset: {message}\n" }
+  })
+}

@@ -3,7 +3,7 @@ import big { Nat }
 import random
 import time { Date }
 import ./chance { Chance }
-import ./shoot { Day, Scene, Shoot, Span, Weather }
+import ./shoot { Cost, Day, Scene, Shoot, Span, Weather }
 
 pub const weather_names: List<Text> = ["sun", "cloud", "rain"]
 
@@ -16,6 +16,7 @@ pub data Sample {
   days: List<SampleDay>,
   spare_days: List<SampleDay> = [],
   scenes: List<SampleScene>,
+  costs: List<Cost> = [],
 }
 
 pub fn may(day: Int) -> Date { Date.of(2027, 5, day) else panic("May has that day") }
@@ -43,6 +44,13 @@ pub fn Sample.long(seed: u64) -> Sample {
   scene_count = 1 + rng.below(6)
   day_count = 8 + rng.below(10)
   draw_sample(edit rng, scene_count, day_count)
+}
+
+// Gives each scene a pickup cost. Some costs are equal, some are zero and some are the largest.
+pub fn Sample.with_costs(self, seed: u64) -> Sample {
+  var rng = random.new(~seed)
+  amounts: List<Cost> = [0, 1, 500, 500, 1001, 9000, 999_999_999]
+  Sample { ..self, costs: @scenes.map(_ => amounts[rng.below(amounts.size)]) }
 }
 
 // Dates have gaps, and some weather has no chance. Spare days come before the shoot, in its gaps
@@ -95,7 +103,13 @@ pub fn Sample.shoot(self) -> Shoot {
     scenes.push(Scene { name: "Scene {id}", suits: scene.suits, permit })
   }
 
-  Shoot { weather_names, days: @days.map(to_day), spare_days: @spare_days.map(to_day), scenes }
+  Shoot {
+    weather_names,
+    days: @days.map(to_day),
+    spare_days: @spare_days.map(to_day),
+    scenes,
+    costs: @costs,
+  }
 }
 
 fn to_day(day: SampleDay) -> Day {
@@ -104,7 +118,8 @@ fn to_day(day: SampleDay) -> Day {
   Day { date: calendar_date(day.date), weights }
 }
 
-// Writes the sample as a file. The seed picks the order of the days, and how chances are spelled.
+// Writes the sample as a file. The seed picks the order of the days, how chances are spelled, and
+// where the pickup lines go.
 pub fn Sample.file(self, seed: u64) -> Text {
   var rng = random.new(seed), lines = List<Text>()
   for day in @days { lines.push("day {day_text(edit rng, day)}") }
@@ -116,7 +131,19 @@ pub fn Sample.file(self, seed: u64) -> Text {
     lines.push(line)
   }
 
+  for line in pickup_lines(edit rng, @costs) { lines.insert(rng.below(lines.size + 1), line) }
   "weather {weather_names.join(" ")}\n{lines.join("\n")}"
+}
+
+fn pickup_lines(edit rng: random.Rng, costs: [Cost]) -> List<Text> {
+  var lines = List<Text>()
+  default_cost = costs.get(rng.below(costs.size + 1))
+  if default_cost is some(cost) { lines.push("pickup {cost}") }
+  for id, cost in costs {
+    if cost != default_cost or rng.below(3) == 0 { lines.push("pickup {cost} | scene {id}") }
+  }
+
+  lines
 }
 
 fn day_text(edit rng: random.Rng, day: SampleDay) -> Text {

@@ -4,7 +4,7 @@ import time { Date }
 import unicode
 import ./chance { Chance, is_written_ratio, to_weights, total_of }
 import ./scene_set { max_scenes }
-import ./shoot { Day, Scene, Shoot, Span, Weather, has_date }
+import ./shoot { Cost, Costs, Day, Scene, Shoot, Span, Weather, has_date, max_cost }
 
 // A mistake has no line number if it's about the whole file.
 pub data Mistake { line_number: Int? = none, message: Text }
@@ -13,17 +13,24 @@ pub fn Mistake.describe(self) -> Text {
   if @line_number is some(number) { "line {number}: {@message}" } else { @message }
 }
 
+// A pickup line. One with no name gives the cost of every scene that has no line of its own.
+data Pickup { line_number: Int, cost: Cost, name: Text? }
+
 pub fn parse(text: Str) -> Shoot {
   // **Date order.** However the file lists its days, they come out in order, with none twice.
   claim if succeeds { result.has_valid_calendar() }
 
-  var shoot = Shoot { weather_names: [], days: [], scenes: [] }
+  var shoot = Shoot { weather_names: [], days: [], scenes: [] }, pickups = List<Pickup>()
   for index, line in text.trim_prefix("\u{feff}").lines() {
     invariant has_distinct_dates(shoot)
 
-    add_line(edit shoot, line) catch e { fail Mistake { ..e, line_number: index + 1 } }
+    line_number = index + 1
+    add_line(edit shoot, edit pickups, line_number, line) catch e {
+      fail Mistake { ..e, line_number }
+    }
   }
 
+  if not pickups.is_empty() { shoot.costs = scene_costs(shoot.scenes, pickups) }
   if shoot.days.is_empty() { fail Mistake { message: "no days are listed" } }
   if shoot.scenes.is_empty() { fail Mistake { message: "no scenes are listed" } }
   shoot.days.sort_by(day => day.date)
@@ -37,7 +44,7 @@ spec fn has_distinct_dates(shoot: Shoot) -> Bool {
     and every spare in shoot.spare_days { not has_date(shoot.days, spare.date) }
 }
 
-fn add_line(edit shoot: Shoot, raw_line: Str) {
+fn add_line(edit shoot: Shoot, edit pickups: List<Pickup>, line_number: Int, raw_line: Str) {
   claim if has_distinct_dates(old shoot) { has_distinct_dates(shoot) }
 
   // An editor may show this as two lines, so it's refused even in a comment.
@@ -57,14 +64,17 @@ fn add_line(edit shoot: Shoot, raw_line: Str) {
   match keyword {
     "weather" if shoot.weather_names.is_empty() => shoot.weather_names = parse_weather_names(rest)
     "weather" => fail Mistake { message: "the kinds of weather are already listed" }
-    "day" | "spare" | "scene" if shoot.weather_names.is_empty() => {
+    "day" | "spare" | "scene" | "pickup" if shoot.weather_names.is_empty() => {
       fail Mistake { message: "the 'weather' line has to come first" }
     }
     "day" => shoot.days.push(parse_day(shoot, rest))
     "spare" => shoot.spare_days.push(parse_day(shoot, rest))
     "scene" if shoot.scenes.size < max_scenes => shoot.scenes.push(parse_scene(shoot, rest))
     "scene" => fail Mistake { message: "at most {max_scenes} scenes can be planned" }
-    else => fail Mistake { message: "expected weather, day, spare or scene, but found '{keyword}'" }
+    "pickup" => pickups.push(parse_pickup(line_number, rest))
+    else => fail Mistake {
+      message: "expected weather, day, spare, scene or pickup, but found '{keyword}'",
+    }
   }
 }
 
@@ -188,6 +198,51 @@ fn name_key(name: Str) -> Text {
   }
 
   unicode.name_key(unicode.words(visible).join(" "))
+}
+
+// Reads "10000 | Harbor chase", whose last part is optional.
+fn parse_pickup(line_number: Int, text: Str) -> Pickup {
+  parts = text.split('|').map(part => part.trim())
+  if parts.size is not 1 | 2 or parts.any(part => part.is_empty()) {
+    fail Mistake { message: "expected 'pickup COST' or 'pickup COST | NAME'" }
+  }
+
+  cost = parse_cost(parts[0]) else fail Mistake {
+    message: "expected a cost from 0 to {max_cost} in plain digits, but found '{parts[0]}'",
+  }
+
+  Pickup { line_number, cost, name: parts.get(1) }
+}
+
+fn parse_cost(text: Str) -> Cost? { Cost.of(try text.parse_digits(10)) }
+
+// A pickup line may come before its scene, so this waits until the whole file has been read.
+fn scene_costs(scenes: [Scene], pickups: [Pickup]) -> Costs {
+  var own_costs = List<Cost?>.filled(scenes.size, none), default_cost: Cost? = none
+  for pickup in pickups {
+    line_number = pickup.line_number
+    if pickup.name is some(name) {
+      id = scenes.find_where(scene => name_key(scene.name) == name_key(name))
+        else fail Mistake { line_number, message: "no scene is called '{name}'" }
+      if own_costs[id] is not none {
+        fail Mistake { line_number, message: "'{name}' already has a pickup line" }
+      }
+
+      own_costs[id] = pickup.cost
+    } else if default_cost is none {
+      default_cost = pickup.cost
+    } else {
+      fail Mistake { line_number, message: "there's already a pickup line with no name" }
+    }
+  }
+
+  var costs = List<Cost>()
+  for id, scene in scenes {
+    cost = own_costs[id] else default_cost
+    costs.push(cost else fail Mistake { message: "'{scene.name}' has no pickup cost" })
+  }
+
+  costs
 }
 
 fn parse_suits(shoot: Shoot, text: Str) -> List<Weather> {

@@ -25,7 +25,7 @@ test "every part of the format is read" {
 }
 
 test "a generated shoot is read back, however it's ordered and spelled" (seed: u64, style: u64) {
-  sample = Sample(seed)
+  sample = each(Sample(seed), Sample(seed).with_costs(style))
   if sample.scenes.is_empty() {
     expect parse(sample.file(style)) fails Mistake { line_number: none, .. }
   } else {
@@ -39,7 +39,7 @@ fn complaint(text: Str) -> Text {
 }
 
 const bad_lines: List<(Text, Text)> = [
-  ("shoot Pier", "expected weather, day, spare or scene, but found 'shoot'"),
+  ("shoot Pier", "expected weather, day, spare, scene or pickup, but found 'shoot'"),
   ("weather fog", "the kinds of weather are already listed"),
   ("day 2027-02-30 sun 100%", "expected a date such as 2027-05-03, but found '2027-02-30'"),
   ("day 2027-05-05 sun 100%", "'2027-05-05' is listed twice"),
@@ -102,7 +102,8 @@ test "a comment after the weather isn't taken for more weather" {
 }
 
 test "a comment at the end of any line is refused" (seed: u64, position: u8) {
-  var lines = Sample(seed).file(seed).lines().map(line => "{line}")
+  sample = each(Sample(seed), Sample(seed).with_costs(seed))
+  var lines = sample.file(seed).lines().map(line => "{line}")
   index = Int(position) % lines.size
   comment = "{each(" # ", "\t#", "#", " ## ")}{each("", "fog", "2027-05-03", "no snow 0%")}"
   lines[index] += comment
@@ -168,4 +169,54 @@ test "every control character is named, wherever it is in a line and whichever f
     expect digits == digits.upper_ascii()
     expect digits.size == 4 or (digits.size > 4 and not digits.starts_with("0"))
   }
+}
+
+test "a scene has the cost on its own pickup line, or else the one with no name" {
+  expect parse("{valid}\npickup 7\npickup 0 | Café").costs == [7, 0]
+  expect parse("{valid}\npickup 999999999|Harbor chase #2\npickup 0").costs == [999_999_999, 0]
+  expect parse("{valid}\npickup 0000000000000000000000012").costs == [12, 12]
+  expect not parse("{valid}\n# pickup 7").has_costs()
+}
+
+test "a pickup's name matches apart from case, spacing and invisible characters" {
+  name = each("HARBOR CHASE #2", "harbor \t chase\u{a0}#2", "Har\u{ad}bor \u{200b} chase #2")
+  text = "{valid}\npickup 1\npickup 5 | {name}"
+  expect parse(text).costs == [5, 1]
+  expect complaint("{text}\npickup 5 | Harbor chase #2")
+    == "line 11: 'Harbor chase #2' already has a pickup line"
+}
+
+test "a pickup line in any other form is refused" {
+  rest = each("", "|", "5 |", "| Café", "5 | Café |", "5 || Café", "5 | Café | sun")
+  expect complaint("{valid}\npickup {rest}")
+    == "line 9: expected 'pickup COST' or 'pickup COST | NAME'"
+}
+
+test "a cost is plain digits, up to 999999999" {
+  cost = each(
+    "1000000000",
+    "18446744073709551617",
+    "-0",
+    "+5",
+    "1.5",
+    "1,000",
+    "1_000",
+    "1e3",
+    "$5",
+    "５",
+    "5 Café",
+  )
+  expect complaint("{valid}\npickup {cost}{each("", " | Café")}")
+    == "line 9: expected a cost from 0 to 999999999 in plain digits, but found '{cost}'"
+}
+
+test "pickup lines have to give each scene one cost" {
+  expect complaint("pickup 5\n{valid}") == "line 1: the 'weather' line has to come first"
+  expect complaint("{valid}\npickup 5 | Cafe\nscene Pier | sun")
+    == "line 9: no scene is called 'Cafe'"
+  expect complaint("{valid}\npickup 5 | \u{200b}") == "line 9: no scene is called '\u{200b}'"
+  expect complaint("{valid}\npickup 0\npickup 0")
+    == "line 10: there's already a pickup line with no name"
+  expect complaint("{valid}\nscene Attic | any\npickup 5 | Harbor chase #2")
+    == "'Café' has no pickup cost"
 }

@@ -22,7 +22,7 @@ pub fn Chance.new(part: Nat, whole: Nat) -> Chance {
 pub fn Chance.zero() -> Chance { Chance(Nat.zero(), Nat.from_u64(1)) }
 pub fn Chance.certain() -> Chance { Chance(Nat.from_u64(1), Nat.from_u64(1)) }
 
-fn divide_exactly(number: Nat, factor: Nat) -> Nat {
+pub fn divide_exactly(number: Nat, factor: Nat) -> Nat {
   claim factor.value() > 0 and result.value() * factor.value() == number.value()
 
   division = number.div_rem(factor) else panic("a factor isn't zero")

@@ -28,15 +28,21 @@ claim before extensions.value(_, _) {
   any report.first_part(_) returned text { io.write_stdout(text.bytes) returned _ }
 }
 
+// Nor is any expected cost worked out until then.
+claim before Plan.priced(_) {
+  any report.first_part(_) returned text { io.write_stdout(text.bytes) returned _ }
+}
+
 fn complain(exit_code: u8, message: Str) -> u8 {
   io.report(exit_code, "coverset: {system.unquoted_line(message)}")
 }
 
 // The first part is written with no buffer, and any failure stops the work. A reader that leaves
 // after that, as `head` does, ends the command quietly.
-fn print_report(plan: Plan) {
+fn print_report(take plan: Plan) {
   io.write_stdout(report.first_part(plan))
-  io.with_stdout(print => print(report.second_part(plan)))
+  priced = plan.priced()
+  io.with_stdout(print => print(report.second_part(priced)))
 }
 
 fn main() -> u8 {

@@ -1,7 +1,9 @@
-// What "the best chance of finishing" means. None of this runs: the planner's claims refer to it.
+// What "the best chance of finishing" and "the least expected cost" mean. None of this runs: the
+// planner's claims refer to it.
 //
 // Chances are whole-number weights here. A run of weather weighs the product of its days' weights,
-// and a chance is the weight of the runs that finish, divided by the weight of all runs.
+// and a chance is the weight of the runs that finish, divided by the weight of all runs. In
+// the same way, a weighted cost adds up each run's cost times its weight.
 import ./scene_set { SceneId, SceneSet }
 import ./shoot { Shoot, Weather }
 
@@ -68,4 +70,56 @@ pub spec fn best_over_choices(
   others = best_over_choices(shoot, day, weather, left, scene)
   if not is_legal(shoot, day, weather, left, scene) { return others }
   max(others, best_weight(shoot, day + 1, left.without(scene)))
+}
+
+// What the pickups cost if these scenes are never shot. This counts the first `count` scenes.
+pub spec fn pickup_cost(shoot: Shoot, left: SceneSet, count: Int) -> Int {
+  require 0 <= count <= shoot.costs.size
+  decreases count
+
+  if count == 0 { return 0 }
+  scene = count - 1
+  pickup_cost(shoot, left, scene) + if left.has(scene) { shoot.costs[scene] } else { 0 }
+}
+
+// The weighted cost, if each morning from this one has the cheapest of its best choices.
+pub spec fn least_cost(shoot: Shoot, day: Int, left: SceneSet) -> Int {
+  decreases (shoot.days.size - day, 2, 0)
+
+  if day < 0 or day >= shoot.days.size { return pickup_cost(shoot, left, shoot.costs.size) }
+  least_over_weather(shoot, day, left, shoot.days[day].weights.size)
+}
+
+// The part of `least_cost` in which today has one of the first `kinds` kinds of weather.
+pub spec fn least_over_weather(shoot: Shoot, day: Int, left: SceneSet, kinds: Int) -> Int {
+  require 0 <= day < shoot.days.size, 0 <= kinds <= shoot.days[day].weights.size
+  decreases (shoot.days.size - day, 1, kinds)
+
+  if kinds == 0 { return 0 }
+  weather = kinds - 1
+  least_over_weather(shoot, day, left, weather)
+    + shoot.days[day].weights[weather].value() * least_over_choices(
+      shoot, day, weather, left, shoot.scenes.size,
+    )
+}
+
+// The least that tomorrow can cost, among just the choices that attain `best_over_choices`.
+pub spec fn least_over_choices(
+  shoot: Shoot,
+  day: Int,
+  weather: Weather,
+  left: SceneSet,
+  count: Int,
+) -> Int {
+  require 0 <= day < shoot.days.size, 0 <= count <= shoot.scenes.size
+  decreases (shoot.days.size - day, 0, count)
+
+  if count == 0 { return least_cost(shoot, day + 1, left) }
+  scene = count - 1
+  others = least_over_choices(shoot, day, weather, left, scene)
+  if not is_legal(shoot, day, weather, left, scene) { return others }
+  cost = least_cost(shoot, day + 1, left.without(scene))
+  lead = best_weight(shoot, day + 1, left.without(scene))
+    - best_over_choices(shoot, day, weather, left, scene)
+  if lead > 0 { cost } else if lead == 0 { min(cost, others) } else { others }
 }

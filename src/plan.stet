@@ -1,7 +1,11 @@
 // Works backward from the last day, to find the best choice for every morning.
 import big { Nat }
 import ./chance { Chance }
-import ./optimal { all_weight, best_over_choices, best_over_weather, best_weight, is_legal }
+import ./money { Money }
+import ./optimal {
+  all_weight, best_over_choices, best_over_weather, best_weight, is_legal, least_cost,
+  least_over_choices, least_over_weather, pickup_cost,
+}
 import ./scene_set { SceneId, SceneSet, set_count }
 import ./shoot { Shoot, Weather }
 
@@ -15,10 +19,26 @@ spec fn is_outlook(shoot: Shoot, day: Int, outlook: [Nat]) -> Bool {
   }
 }
 
-// There's an outlook for each day, and one for the morning after the last.
-pub type Plan { pub readonly shoot: Shoot, outlooks: List<Outlook> }
+// For each set of scenes that may be left on one morning, the weighted cost of its pickups.
+type CostOutlook = List<Nat>
+
+spec fn is_cost_outlook(shoot: Shoot, day: Int, outlook: [Nat]) -> Bool {
+  outlook.size == set_count(shoot.scenes.size) and every bits in 0..outlook.size {
+    outlook[bits].value() == least_cost(shoot, day, SceneSet { bits: u32(bits) })
+  }
+}
+
+// There's an outlook for each day, and one for the morning after the last. A plan has no cost
+// outlooks until it's priced, so that its chance doesn't wait for them.
+pub type Plan {
+  pub readonly shoot: Shoot,
+  outlooks: List<Outlook>,
+  cost_outlooks: List<CostOutlook> = [],
+}
   claim @outlooks.size == @shoot.days.size + 1
   claim every day, outlook in @outlooks { is_outlook(@shoot, day, outlook) }
+  claim @cost_outlooks.is_empty() or (@shoot.has_costs() and @cost_outlooks.size == @outlooks.size)
+  claim every day, outlook in @cost_outlooks { is_cost_outlook(@shoot, day, outlook) }
   // **No hindsight.** The days that are listed before a morning have all passed by then, and no
   // date has two mornings.
   claim @shoot.has_valid_calendar()
@@ -40,6 +60,21 @@ pub fn Plan.new(shoot: Shoot) -> Plan {
   Plan { shoot, outlooks }
 }
 
+// Works out the expected costs, if the shoot has any. From then on, they decide between choices
+// that have equal chances.
+pub fn Plan.priced(take self) -> Plan {
+  claim identical(result.shoot, old @shoot) and result.is_final()
+
+  if not @shoot.has_costs() { return self }
+  cost_outlooks = all_cost_outlooks(self)
+  Plan { ..self, cost_outlooks }
+}
+
+pub fn Plan.is_priced(self) -> Bool { not @cost_outlooks.is_empty() }
+
+// True if the plan's choices take account of any costs that its shoot has.
+pub spec fn Plan.is_final(self) -> Bool { @is_priced() == @shoot.has_costs() }
+
 // Returns the scene to shoot, or none to wait. It's told no weather but this morning's.
 pub fn Plan.choice(self, day: Size, weather: Weather, left: SceneSet) -> SceneId? {
   require day < @shoot.days.size, left.bits < set_count(@shoot.scenes.size)
@@ -51,7 +86,14 @@ pub fn Plan.choice(self, day: Size, weather: Weather, left: SceneSet) -> SceneId
   claim best_weight(@shoot, day + 1, left.after(result))
     == best_over_choices(@shoot, day, weather, left, @shoot.scenes.size)
 
-  best_choice(@shoot, day, weather, left, @outlooks[day + 1])
+  // **Cheapest.** No other choice with that chance leaves a lower expected cost.
+  claim if @is_priced() {
+    least_cost(@shoot, day + 1, left.after(result))
+      == least_over_choices(@shoot, day, weather, left, @shoot.scenes.size)
+  }
+
+  costs: [Nat] = if @is_priced() { @cost_outlooks[day + 1] } else { [] }
+  best_choice(@shoot, day, weather, left, @outlooks[day + 1], costs)
 }
 
 // Returns the chance of finishing these scenes, before this day's weather is known.
@@ -67,6 +109,19 @@ pub fn Plan.chance(self) -> Chance {
   claim result.equals_ratio(best_weight(@shoot, 0, @shoot.all_scenes()), all_weight(@shoot, 0))
 
   @chance_from(0, @shoot.all_scenes())
+}
+
+// Returns none if the shoot has no costs.
+pub fn Plan.expected_cost(self) -> Money? {
+  proved require @is_final()
+  claim match result {
+    some(cost) => @shoot.has_costs()
+      and cost.equals_ratio(least_cost(@shoot, 0, @shoot.all_scenes()), all_weight(@shoot, 0))
+    none => not @shoot.has_costs()
+  }
+
+  outlook = try @cost_outlooks.first()
+  Money(outlook[@shoot.all_scenes().bits].to_integer(), weight_from(@shoot, 0))
 }
 
 fn weight_from(shoot: Shoot, first_day: Size) -> Nat {
@@ -111,40 +166,119 @@ fn finishing_weight(shoot: Shoot, day: Size, left: SceneSet, tomorrow: [Nat]) ->
   for weather, weight in shoot.days[day].weights {
     invariant total.value() == best_over_weather(shoot, day, left, weather)
 
-    choice = best_choice(shoot, day, weather, left, tomorrow)
+    choice = best_choice(shoot, day, weather, left, tomorrow, [])
     total = total.add(weight.mul(tomorrow[left.after(choice).bits]))
   }
 
   total
 }
 
+fn all_cost_outlooks(plan: Plan) -> List<CostOutlook> {
+  claim result.size == plan.outlooks.size
+  claim every day, outlook in result { is_cost_outlook(plan.shoot, day, outlook) }
+
+  days = plan.shoot.days.size
+  var costs = List.filled(days + 1, List<Nat>())
+  costs[days] = cost_outlook_at_end(plan.shoot)
+  for day in reverse 0..days {
+    invariant every later in day..=days { is_cost_outlook(plan.shoot, later, costs[later]) }
+
+    costs[day] = cost_outlook_on(plan.shoot, day, plan.outlooks[day + 1], costs[day + 1])
+  }
+
+  costs
+}
+
+// When the days have run out, each scene that's left is a pickup.
+fn cost_outlook_at_end(shoot: Shoot) -> CostOutlook {
+  claim is_cost_outlook(shoot, shoot.days.size, result)
+
+  List.filled_by(set_count(shoot.scenes.size), bits => total_cost(shoot, SceneSet {
+    bits: u32(bits),
+  }))
+}
+
+fn total_cost(shoot: Shoot, left: SceneSet) -> Nat {
+  claim result.value() == pickup_cost(shoot, left, shoot.costs.size)
+
+  var total = 0
+  for id, cost in shoot.costs {
+    invariant total == pickup_cost(shoot, left, id)
+
+    if left.has(id) { total += cost }
+  }
+
+  Nat.from_u64(u64(total))
+}
+
+fn cost_outlook_on(shoot: Shoot, day: Size, tomorrow: [Nat], costs: [Nat]) -> CostOutlook {
+  proved require day < shoot.days.size and is_outlook(shoot, day + 1, tomorrow)
+  proved require is_cost_outlook(shoot, day + 1, costs)
+  claim is_cost_outlook(shoot, day, result)
+
+  List.filled_by(
+    costs.size,
+    bits => weighted_cost(shoot, day, SceneSet { bits: u32(bits) }, tomorrow, costs),
+  )
+}
+
+fn weighted_cost(shoot: Shoot, day: Size, left: SceneSet, tomorrow: [Nat], costs: [Nat]) -> Nat {
+  proved require day < shoot.days.size and is_outlook(shoot, day + 1, tomorrow)
+  proved require left.bits < tomorrow.size and is_cost_outlook(shoot, day + 1, costs)
+  claim result.value() == least_cost(shoot, day, left)
+
+  var total = Nat.zero()
+  for weather, weight in shoot.days[day].weights {
+    invariant total.value() == least_over_weather(shoot, day, left, weather)
+
+    choice = best_choice(shoot, day, weather, left, tomorrow, costs)
+    total = total.add(weight.mul(costs[left.after(choice).bits]))
+  }
+
+  total
+}
+
+// `costs` is tomorrow's cost outlook, or is empty to choose without it.
 fn best_choice(
   shoot: Shoot,
   day: Size,
   weather: Weather,
   left: SceneSet,
   tomorrow: [Nat],
+  costs: [Nat],
 ) -> SceneId? {
   proved require day < shoot.days.size and is_outlook(shoot, day + 1, tomorrow)
   proved require left.bits < tomorrow.size
+  proved require costs.is_empty() or is_cost_outlook(shoot, day + 1, costs)
   claim is_legal(shoot, day, weather, left, result)
   claim best_weight(shoot, day + 1, left.after(result))
     == best_over_choices(shoot, day, weather, left, shoot.scenes.size)
+  claim if not costs.is_empty() {
+    least_cost(shoot, day + 1, left.after(result))
+      == least_over_choices(shoot, day, weather, left, shoot.scenes.size)
+  }
 
   var best: SceneId? = none
   for id, scene in shoot.scenes {
     invariant best_weight(shoot, day + 1, left.after(best))
       == best_over_choices(shoot, day, weather, left, id)
+    invariant if not costs.is_empty() {
+      least_cost(shoot, day + 1, left.after(best))
+        == least_over_choices(shoot, day, weather, left, id)
+    }
 
     if not left.has(id) or not scene.allows(shoot.days[day].date, weather) { continue }
-    order = tomorrow[left.without(id).bits].compare(tomorrow[left.after(best).bits])
+    (after_scene, after_best) = (left.without(id).bits, left.after(best).bits)
+    var order = tomorrow[after_scene].compare(tomorrow[after_best])
+    if order == 0 and not costs.is_empty() { order = costs[after_best].compare(costs[after_scene]) }
     if order > 0 or (order == 0 and wins_tie(shoot, id, best)) { best = id }
   }
 
   best
 }
 
-// Between equal chances, shoot rather than wait, and hold back the scene that suits more weather.
+// Between equal chances and costs, shoot rather than wait, and hold back the scene that suits more
+// weather.
 fn wins_tie(shoot: Shoot, scene: SceneId, rival: SceneId?) -> Bool {
   other = rival else return true
   shoot.scenes[scene].suits.size < shoot.scenes[other].suits.size

@@ -1,4 +1,5 @@
 import ./samples { Sample, SampleDay, SampleScene }
+import ./shoot { Cost }
 
 const sun = 0
 const rain = 2
@@ -6,9 +7,9 @@ const indoor = SampleScene { suits: [0, 1, 2], permit: none }
 const outdoor = SampleScene { suits: [sun], permit: none }
 
 // Plans for days from 1 May on, each as likely to be sunny as wet.
-fn plan_for(day_count: Size, scenes: List<SampleScene>) -> Plan {
+fn plan_for(day_count: Size, scenes: List<SampleScene>, costs: List<Cost> = []) -> Plan {
   days = List.filled_by(day_count, day => SampleDay { date: day + 1, faces: [3, 0, 3] })
-  Plan(Sample { days, scenes }.shoot())
+  Plan(Sample { days, scenes, costs }.shoot()).priced()
 }
 
 test "the cover set is saved for rain" {
@@ -52,4 +53,30 @@ test "many generated shoots are neither impossible nor certain" {
   chances = List.filled_by(100, seed => Plan(Sample(u64(seed)).shoot()).chance())
   expect chances.count(chance => not chance.is_zero() and not chance.is_certain()) >= 40
   expect chances.count(chance => chance.is_zero()) >= 5
+}
+
+test "between equal chances, even of zero, the costlier scene is shot first" {
+  expect plan_for(each(1..=3), [outdoor, outdoor], [5, 6]).choice(0, sun, SceneSet.first(2)) == 1
+  expect plan_for(1, [outdoor, indoor], [5, 6]).choice(0, sun, SceneSet.first(2)) == 1
+}
+
+test "the highest chance comes first, whatever it costs" {
+  plan = plan_for(2, [outdoor, SampleScene { ..outdoor, permit: [(1, 1)] }], [999_999_999, 0])
+  expect plan.choice(0, sun, SceneSet.first(2)) == 1
+  expect plan.expected_cost()?.fraction() == "999999999/2"
+}
+
+test "the expected cost stays exact when the weights outgrow 64 bits" {
+  expect plan_for(70, [outdoor], [999_999_999]).expected_cost()?.fraction()
+    == "999999999/1180591620717411303424"
+}
+
+test "a shoot with no costs isn't priced" { expect not plan_for(2, [indoor, outdoor]).is_priced() }
+
+test "the expected cost is the one that an exhaustive search finds" (seed: u64) {
+  sample = each(Sample(seed), Sample.long(seed)).with_costs(seed)
+  if sample.scenes.is_empty() { return }
+  plan = Plan(sample.shoot()).priced()
+  expect plan.chance() == sample.best_chance()
+  expect plan.expected_cost() == sample.expected_cost()
 }

@@ -12,7 +12,7 @@ const alphabet = "ABCDEFGHIJKLMNOPQRST"
 
 fn render(shoot: Shoot) -> Text {
   plan = Plan(shoot)
-  first_part(plan) + second_part(plan)
+  first_part(plan) + second_part(plan.priced())
 }
 
 fn report_on(lines: Str) -> Text { render(shoot_file.parse("{calendar}\n{lines}")) }

@@ -1,8 +1,9 @@
 // Generated shoots, and a slow model of them that calls none of the program's logic.
-import big { Nat }
+import big { Integer, Nat }
 import random
 import time { Date }
 import ./chance { Chance }
+import ./money { Money }
 import ./shoot { Cost, Day, Scene, Shoot, Span, Weather }
 
 pub const weather_names: List<Text> = ["sun", "cloud", "rain"]
@@ -222,4 +223,53 @@ pub fn Sample.chance_of_rolls(self, day: Int, rolls: Int) -> Chance {
 pub fn Sample.best_chance(self) -> Chance {
   var solved: Solved = Map()
   @chance_of_rolls(0, @best_rolls(0, [], edit solved))
+}
+
+// The rolls of the dice that finish, and the cost of pickups added up over all rolls.
+pub data Prospect { rolls: Int = 0, cost: i128 = 0 }
+
+// An exhaustive search of a sample that has costs. It remembers each day and list of scenes left.
+pub data CostSearch { sample: Sample, solved: Map<(Int, List<Int>), Prospect> = Map() }
+
+pub fn CostSearch.prospect(edit self, day: Int, left: List<Int>) -> Prospect {
+  if day == @sample.days.size {
+    cost = left.sum(scene => @sample.costs[scene])
+    return Prospect { rolls: if left.is_empty() { 1 } else { 0 }, cost }
+  }
+
+  if @solved.get((day, left)) is some(known) { return known }
+  var total = Prospect {}
+  for weather, faces in copy @sample.days[day].faces {
+    (_, later) = @choose(day, weather, left)
+    total.rolls += faces * later.rolls
+    total.cost += faces * later.cost
+  }
+
+  @solved[(day, left)] = total
+  total
+}
+
+// Lists the choices in the order for breaking ties, and takes the first that has the most rolls and
+// then the least cost.
+pub fn CostSearch.choose(
+  edit self,
+  day: Int,
+  weather: Weather,
+  left: List<Int>,
+) -> (Int?, Prospect) {
+  allowed = left.filter(scene => @sample.allows(scene, day, weather))
+  var choices = List<(Int?, Prospect)>()
+  for scene in allowed.sorted_by(id => (@sample.scenes[id].suits.size, id)) {
+    choices.push((scene, @prospect(day + 1, left.filter(other => other != scene))))
+  }
+
+  choices.push((none, @prospect(day + 1, left)))
+  choices.sort_with(((_, a), (_, b)) => (-a.rolls, a.cost) < (-b.rolls, b.cost))
+  choices[0]
+}
+
+pub fn Sample.expected_cost(self) -> Money {
+  var search = CostSearch { sample: self }
+  total = search.prospect(0, List.filled_by(@scenes.size, id => id)).cost
+  Money(Integer.from_i128(total), Nat.from_u64(u64(@all_rolls(0))))
 }

@@ -20,8 +20,10 @@ pub fn first_part(plan: Plan) -> Text {
 
 // The table of values, which plans the shoot again for each line, and then the sheet.
 pub fn second_part(plan: Plan) -> Text {
+  proved require plan.is_final()
+
   var sections: List<Text> = [value_table(plan)]
-  if not plan.chance().is_zero() { sections.push(decision_sheet(plan)) }
+  if plan.is_priced() or not plan.chance().is_zero() { sections.push(decision_sheet(plan)) }
   sections.join("\n")
 }
 
@@ -105,17 +107,22 @@ fn describe(shoot: Shoot, extension: Extension) -> (Text, Date) {
   }
 }
 
-const sheet_heading = """
-  DECISION SHEET
-  Each morning, find the row for the scenes that are left, and shoot the one
-  under that day's weather. The chance is that of finishing, before the weather
-  is known. "lost" means that the shoot can no longer be finished.
-
+fn sheet_heading(shoot: Shoot) -> Text {
+  mark = if shoot.has_costs() { "A star" } else { `"lost"` }
   """
+    DECISION SHEET
+    Each morning, find the row for the scenes that are left, and shoot the one
+    under that day's weather. The chance is that of finishing, before the weather
+    is known. {mark} means that the shoot can no longer be finished.
+
+    """
+}
 
 fn decision_sheet(plan: Plan) -> Text {
+  proved require plan.is_final()
+
   tables = sheet.pages(plan).map(page => page_table(plan.shoot, page))
-  "{sheet_heading}\n{tables.join("\n")}"
+  "{sheet_heading(plan.shoot)}\n{tables.join("\n")}"
 }
 
 fn page_table(shoot: Shoot, page: Page) -> Text {
@@ -133,6 +140,8 @@ fn call_text(call: Call) -> Text {
   match call {
     :shoot(scene) => letter(scene)
     :wait => "wait"
+    :starred(some(scene)) => "{letter(scene)}*"
+    :starred(none) => "wait*"
     :lost => "lost"
   }
 }

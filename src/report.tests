@@ -1,4 +1,4 @@
-import ./samples { Sample, SampleDay, SampleScene, calendar_date, weather_names }
+import ./samples { CostSearch, Sample, SampleDay, SampleScene, calendar_date, weather_names }
 import ./shoot_file
 import ./chance { Chance }
 
@@ -45,7 +45,7 @@ test "a tiny chance isn't called impossible" {
 // Reads a printed sheet as its user would. The keys are a date, the scenes left and a heading.
 fn read_sheet(text: Str) -> Map<Text, Text> {
   var cells = Map<Text, Text>()
-  (_, some(after_heading)) = text.cut_text("{sheet_heading}\n") else return cells
+  (_, some(after_heading)) = text.cut_text("can no longer be finished.\n\n") else return cells
   for block in after_heading.split_text("\n\n") {
     lines = block.lines().map(line => line.words().list())
     for row in lines[1..] {
@@ -98,6 +98,41 @@ test "following the printed sheet is legal, and finishes with the best chance" (
   rolls = if best.is_zero() { 0 } else { walk.follow(sample, 0, alphabet[..sample.scenes.size]) }
   expect sample.chance_of_rolls(0, rolls) == best
   expect walk.unread.is_empty()  // The sheet has nothing that a crew couldn't reach.
+}
+
+// The cells for a sample that has costs, on each morning that the search's choices can lead to.
+fn expected_sheet(sample: Sample) -> Map<Text, Text> {
+  var search = CostSearch { sample }, cells = Map<Text, Text>()
+  var mornings: List<List<Int>> = [List.filled_by(sample.scenes.size, id => id)]
+  for day, forecast in sample.days {
+    for left in replace(edit mornings, []) {
+      if left.is_empty() { continue }
+      row = "{calendar_date(forecast.date)} {left.map(id => alphabet[id..id + 1]).join("")}"
+      cells["{row} chance"] =
+        sample.chance_of_rolls(day, search.prospect(day, left).rolls).percent()
+      for weather, faces in forecast.faces {
+        if faces == 0 { continue }
+        (choice, later) = search.choose(day, weather, left)
+        call = if choice is some(id) { alphabet[id..id + 1] } else { "wait" }
+        cells["{row} {weather_names[weather]}"] = if later.rolls == 0 { "{call}*" } else { call }
+        mornings.push_unique(left.filter(id => id != choice))
+      }
+    }
+  }
+
+  cells
+}
+
+test "with costs, the sheet has the search's calls and stars, and no other rows" (seed: u64) {
+  sample = each(Sample(seed), Sample.long(seed)).with_costs(seed)
+  if sample.scenes.is_empty() { return }
+  expect read_sheet(render(shoot_file.parse(sample.file(seed)))) == expected_sheet(sample)
+}
+
+test "costs change nothing above the table of values" (seed: u64) {
+  sample = Sample.long(seed)
+  top = first_part(Plan(sample.shoot()))
+  expect render(sample.with_costs(seed).shoot()).starts_with("{top}VALUE OF")
 }
 
 test "many long generated shoots need a sheet of more than ten days" {

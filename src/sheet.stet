@@ -1,17 +1,28 @@
 // The decision sheet: the plan's choices, for just the mornings that following it can lead to.
 import ./chance { Chance }
-import ./optimal { best_weight, is_legal }
+import ./optimal { best_weight, is_legal, least_cost }
 import ./plan { Plan }
 import ./scene_set { SceneId, SceneSet }
 import ./sheet_rules {
   guides, is_best_call, is_complete, is_reached, is_right_page, is_right_row, leads_to, may_lead_to,
-  sheet_is_attained, sheet_weight,
+  sheet_cost, sheet_cost_is_least, sheet_is_attained, sheet_weight,
 }
 import ./shoot { Weather }
 import ./strategies { kinds_on, no_choice_does_better }
 
-// A shoot is lost once no choice and no weather can finish it.
-pub type Call = shoot(SceneId) | wait | lost
+// A shoot is lost once no choice and no weather can finish it. If it has costs, the crew carries
+// on with starred calls, each of which is a scene, or none to wait.
+pub type Call = shoot(SceneId) | wait | starred(SceneId?) | lost
+
+// Returns the scenes that are left after this call, or none if the sheet stops there.
+pub fn Call.leaves(self, left: SceneSet) -> SceneSet? {
+  match self {
+    :shoot(scene) => left.without(scene)
+    :wait => left
+    :starred(choice) => left.after(choice)
+    :lost => none
+  }
+}
 
 // The chance is that of finishing, before the morning's weather is known. There's a call for each
 // kind of weather on the row's page.
@@ -22,6 +33,8 @@ pub data Page { day: Size, weather: List<Weather>, rows: List<Row> }
 
 // Returns a page for each day on which there may still be scenes to shoot.
 pub fn pages(plan: Plan) -> List<Page> {
+  proved require plan.is_final()
+
   // **Right throughout.** Each row has its exact chance, and a best call for any weather that can
   // happen on its day.
   claim every day, page in result { is_right_page(plan.shoot, day, page) }
@@ -32,6 +45,12 @@ pub fn pages(plan: Plan) -> List<Page> {
   // **The sheet is enough.** A crew that follows it finishes with exactly the best chance.
   claim sheet_weight(plan.shoot, result, 0, plan.shoot.all_scenes(), kinds_on(plan.shoot, 0))
     == best_weight(plan.shoot, 0, plan.shoot.all_scenes())
+
+  // **The cost is the sheet's.** That crew's expected cost is exactly the one that's reported.
+  claim if plan.shoot.has_costs() {
+    sheet_cost(plan.shoot, result, 0, plan.shoot.all_scenes(), kinds_on(plan.shoot, 0))
+      == least_cost(plan.shoot, 0, plan.shoot.all_scenes())
+  }
 
   var sheet = List<Page>(), reached = Set.of([plan.shoot.all_scenes()])
   for day in 0..plan.shoot.days.size {
@@ -55,10 +74,12 @@ pub fn pages(plan: Plan) -> List<Page> {
   }
 
   proof sheet_is_attained(plan.shoot, sheet, 0, plan.shoot.all_scenes(), kinds_on(plan.shoot, 0))
+  proof sheet_cost_is_least(plan.shoot, sheet, 0, plan.shoot.all_scenes(), kinds_on(plan.shoot, 0))
   sheet
 }
 
 fn page_for(plan: Plan, day: Size, reached: Set<SceneSet>) -> Page {
+  proved require plan.is_final()
   claim is_right_page(plan.shoot, day, result)
   claim every left in reached {
     any row in result.rows { row.left == left }
@@ -70,6 +91,7 @@ fn page_for(plan: Plan, day: Size, reached: Set<SceneSet>) -> Page {
 }
 
 fn row_for(plan: Plan, day: Size, weather: [Weather], left: SceneSet) -> Row {
+  proved require plan.is_final()
   claim result.left == left and is_right_row(plan.shoot, day, weather, result)
 
   calls = weather.map(kind => call_for(plan, day, kind, left))
@@ -77,17 +99,23 @@ fn row_for(plan: Plan, day: Size, weather: [Weather], left: SceneSet) -> Row {
 }
 
 fn call_for(plan: Plan, day: Size, weather: Weather, left: SceneSet) -> Call {
-  claim if result is :shoot(scene) { is_legal(plan.shoot, day, weather, left, scene) }
+  proved require plan.is_final()
+  claim if result is :shoot(scene) | :starred(some(scene)) {
+    is_legal(plan.shoot, day, weather, left, scene)
+  }
 
-  // **No giving up early.** A shoot is called lost just when the best choice leaves no chance.
-  claim (result is :lost)
+  // **No giving up early.** A call is lost or starred just when the best choice leaves no chance.
+  claim (result is :lost | :starred(_))
     == (best_weight(plan.shoot, day + 1, left.after(plan.choice(day, weather, left))) == 0)
 
   claim is_best_call(plan.shoot, day, weather, left, result)
 
   choice = plan.choice(day, weather, left)
   proof no_choice_does_better(plan.shoot, day, weather, left, plan.shoot.scenes.size)
-  if plan.chance_from(day + 1, left.after(choice)).is_zero() { return :lost }
+  if plan.chance_from(day + 1, left.after(choice)).is_zero() {
+    return if plan.is_priced() { :starred(choice) } else { :lost }
+  }
+
   if choice is some(scene) { :shoot(scene) } else { :wait }
 }
 
@@ -107,11 +135,7 @@ fn next_mornings(rows: [Row]) -> Set<SceneSet> {
         }
       }
 
-      match call {
-        :shoot(scene) => reached.add(row.left.without(scene))
-        :wait => reached.add(row.left)
-        :lost => {}
-      }
+      if call.leaves(row.left) is some(next) { reached.add(next) }
     }
   }
 

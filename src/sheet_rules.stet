@@ -1,12 +1,16 @@
 // What a decision sheet has to give a crew. None of this runs: the sheet's claims refer to it.
-import ./optimal { all_weight, best_over_choices, best_over_weather, best_weight, is_legal }
+import ./optimal {
+  all_weight, best_over_choices, best_over_weather, best_weight, is_legal, least_cost,
+  least_over_choices, least_over_weather, pickup_cost,
+}
 import ./scene_set { SceneId, SceneSet }
 import ./sheet { Call, Page, Row }
 import ./shoot { Shoot, Weather }
 import ./strategies { kinds_on, no_choice_does_better, zero_means_impossible }
 
 // **The best call.** It's legal, and no legal choice leaves a higher chance of finishing. It's
-// "lost" just when no legal choice leaves any chance.
+// starred, or "lost" if the shoot has no costs, just when no legal choice leaves any chance. With
+// costs, it's also the cheapest of the choices that have its chance.
 pub spec fn is_best_call(
   shoot: Shoot,
   day: Int,
@@ -14,10 +18,18 @@ pub spec fn is_best_call(
   left: SceneSet,
   call: Call,
 ) -> Bool {
-  chosen: SceneId? = if call is :shoot(scene) { scene } else { none }
+  chosen: SceneId? = if call is :shoot(scene) | :starred(some(scene)) { scene } else { none }
   worth = if call is :lost { 0 } else { best_weight(shoot, day + 1, left.after(chosen)) }
-  is_legal(shoot, day, weather, left, chosen)
-    and (call is :lost or worth > 0)
+  0 <= day < shoot.days.size
+    and is_legal(shoot, day, weather, left, chosen)
+    and match call {
+      :shoot(_) | :wait => worth > 0
+      :starred(_) => worth == 0 and shoot.has_costs()
+      :lost => not shoot.has_costs()
+    }
+    and (not shoot.has_costs()
+      or least_cost(shoot, day + 1, left.after(chosen))
+        == least_over_choices(shoot, day, weather, left, shoot.scenes.size))
     and best_weight(shoot, day + 1, left) <= worth
     and every other in 0..shoot.scenes.size {
       if is_legal(shoot, day, weather, left, other) {
@@ -52,6 +64,7 @@ pub spec fn leads_to(left: SceneSet, call: Call, next: SceneSet) -> Bool {
   match call {
     :shoot(scene) => next == left.without(scene)
     :wait => next == left
+    :starred(choice) => next == left.after(choice)
     :lost => false
   }
 }
@@ -85,6 +98,7 @@ spec fn after_call(sheet: [Page], day: Int, weather: Weather, left: SceneSet) ->
   match try row.calls.get(try page.weather.find(weather)) {
     :shoot(scene) => left.without(scene)
     :wait => left
+    :starred(choice) => left.after(choice)
     :lost => none
   }
 }
@@ -149,6 +163,82 @@ proof fn call_is_found(shoot: Shoot, sheet: [Page], day: Int, weather: Weather, 
   no_choice_does_better(shoot, day, weather, left, shoot.scenes.size)
   some_choice_is_best(shoot, day, weather, left, shoot.scenes.size)
   zero_means_impossible(shoot, day + 1, left)
+}
+
+// The weighted cost of the pickups that are left to a crew that has only the sheet. Of today's
+// weather, this counts the first `kinds`.
+pub spec fn sheet_cost(shoot: Shoot, sheet: [Page], day: Int, left: SceneSet, kinds: Int) -> Int {
+  require 0 <= day, 0 <= kinds <= kinds_on(shoot, day)
+  decreases (shoot.days.size - day, kinds)
+
+  if day >= shoot.days.size { return pickup_cost(shoot, left, shoot.costs.size) }
+  if kinds == 0 { return 0 }
+  weather: Weather = kinds - 1
+  next = after_call(sheet, day, weather, left) else left
+  later = sheet_cost(shoot, sheet, day + 1, next, kinds_on(shoot, day + 1))
+  sheet_cost(shoot, sheet, day, left, weather) + shoot.days[day].weights[weather].value() * later
+}
+
+pub proof fn sheet_cost_is_least(
+  shoot: Shoot,
+  sheet: [Page],
+  day: Int,
+  left: SceneSet,
+  kinds: Int,
+) {
+  require is_complete(shoot, sheet),
+    every number, page in sheet { is_right_page(shoot, number, page) }
+  require 0 <= day, 0 <= kinds <= kinds_on(shoot, day)
+  require day >= shoot.days.size or guides(sheet, day, left)
+  decreases (shoot.days.size - day, kinds)
+  claim if shoot.has_costs() {
+    sheet_cost(shoot, sheet, day, left, kinds)
+      == if day < shoot.days.size {
+        least_over_weather(shoot, day, left, kinds)
+      } else {
+        least_cost(shoot, day, left)
+      }
+  }
+
+  if shoot.has_costs() and day < shoot.days.size and kinds > 0 {
+    weather: Weather = kinds - 1
+    sheet_cost_is_least(shoot, sheet, day, left, weather)
+    if shoot.days[day].weights[weather].value() > 0 {
+      call_is_found(shoot, sheet, day, weather, left)
+      cheapest_call_is_found(shoot, sheet, day, weather, left)
+      if after_call(sheet, day, weather, left) is some(next) {
+        sheet_cost_is_least(shoot, sheet, day + 1, next, kinds_on(shoot, day + 1))
+      }
+    }
+  }
+}
+
+// With costs, the sheet never stops short, and its call is the cheapest of the best.
+proof fn cheapest_call_is_found(
+  shoot: Shoot,
+  sheet: [Page],
+  day: Int,
+  weather: Weather,
+  left: SceneSet,
+) {
+  require shoot.has_costs(), every number, page in sheet { is_right_page(shoot, number, page) }
+  require weather < kinds_on(shoot, day), shoot.days[day].weights[weather].value() > 0
+  require guides(sheet, day, left)
+  claim after_call(sheet, day, weather, left) is some(next)
+    and least_cost(shoot, day + 1, next)
+      == least_over_choices(shoot, day, weather, left, shoot.scenes.size)
+
+  if left.is_empty() {
+    finished_crew_waits(shoot, day, weather, left, shoot.scenes.size)
+  }
+}
+
+proof fn finished_crew_waits(shoot: Shoot, day: Int, weather: Weather, left: SceneSet, count: Int) {
+  require left.is_empty(), 0 <= day < shoot.days.size, 0 <= count <= shoot.scenes.size
+  decreases count
+  claim least_over_choices(shoot, day, weather, left, count) == least_cost(shoot, day + 1, left)
+
+  if count > 0 { finished_crew_waits(shoot, day, weather, left, count - 1) }
 }
 
 proof fn some_choice_is_best(shoot: Shoot, day: Int, weather: Weather, left: SceneSet, count: Int) {

@@ -3,7 +3,8 @@
 import time { Date }
 import ./chance { Chance }
 import ./extensions { Extension, Group, Valuation }
-import ./optimal { all_weight, best_weight }
+import ./money { Money }
+import ./optimal { all_weight, best_weight, least_cost }
 import ./scene_set { SceneId }
 import ./shoot { Day, Scene, Shoot, Span, has_date }
 
@@ -130,9 +131,9 @@ pub spec fn permits_gain(scenes: [Scene], ids: [SceneId], date: Date, changed: [
   }
 }
 
-// True if `changed` is the shoot with this extension, and no other change that affects its chance.
+// True if `changed` is the shoot with this extension, and no other change that affects its plan.
 pub spec fn is_extended(shoot: Shoot, extension: Extension, changed: Shoot) -> Bool {
-  changed.has_valid_calendar() and match extension {
+  changed.has_valid_calendar() and changed.costs == shoot.costs and match extension {
     :extra_day(extra, carried) => is_permutation(changed.days, shoot.days + [extra])
       and permits_gain(shoot.scenes, carried, extra.date, changed.scenes)
     :longer_permit(scene, date) =>
@@ -144,9 +145,26 @@ pub spec fn is_best_chance(shoot: Shoot, chance: Chance) -> Bool {
   chance.equals_ratio(best_weight(shoot, 0, shoot.all_scenes()), all_weight(shoot, 0))
 }
 
+pub spec fn is_expected_cost(shoot: Shoot, cost: Money) -> Bool {
+  cost.equals_ratio(least_cost(shoot, 0, shoot.all_scenes()), all_weight(shoot, 0))
+}
+
+pub spec fn is_right_saving(shoot: Shoot, changed: Shoot, saving: Money?) -> Bool {
+  amount = saving else return not shoot.has_costs()
+  shoot.has_costs() and any base: Money {
+    any cost: Money {
+      is_expected_cost(shoot, base)
+        and is_expected_cost(changed, cost)
+        and amount.is_difference(base, cost)
+    }
+  }
+}
+
 pub spec fn is_right_value(shoot: Shoot, valuation: Valuation) -> Bool {
   any changed: Shoot {
-    is_extended(shoot, valuation.extension, changed) and is_best_chance(changed, valuation.chance)
+    is_extended(shoot, valuation.extension, changed)
+      and is_best_chance(changed, valuation.chance)
+      and is_right_saving(shoot, changed, valuation.saving)
   }
     and any base: Chance {
       is_best_chance(shoot, base) and valuation.gain.is_difference(valuation.chance, base)

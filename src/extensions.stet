@@ -1,11 +1,13 @@
-// What one more day, or one more day on a permit, would do for the chance of finishing.
+// What one more day, or one more day on a permit, would do for the chance of finishing and the
+// expected cost.
 import time { Date }
 import ./chance { Chance }
 import ./extension_rules {
   has_every_extra_day, has_just_the_longer_permits, gains_only, is_beside_span, is_best_chance,
-  is_extended, is_right_value, permits_gain, is_day_on_offer, lengthens_permit, lists_group,
-  offers_day, offers_group, has_no_other_extra_day, repeats_no_line,
+  is_extended, is_right_saving, is_right_value, permits_gain, is_day_on_offer, lengthens_permit,
+  lists_group, offers_day, offers_group, has_no_other_extra_day, repeats_no_line,
 }
+import ./money { Money }
 import ./plan { Plan }
 import ./scene_set { SceneId }
 import ./shoot { Day, Scene, Shoot, Span, has_date, is_in_date_order }
@@ -24,30 +26,46 @@ pub table Group | has_ending: Bool | has_starting: Bool {
   both          | true             | true
 }
 
-pub data Valuation { extension: Extension, chance: Chance, gain: Chance }
+// There's a saving if the shoot has costs. It's negative if a change opens a costlier way to
+// finish.
+pub data Valuation { extension: Extension, chance: Chance, gain: Chance, saving: Money? }
 
 // Plans the shoot again with each extension alone. The most valuable comes first.
 pub fn value_all(plan: Plan) -> List<Valuation> {
+  proved require plan.is_final()
   claim is_permutation(result.map(valuation => valuation.extension), all_on_offer(plan.shoot))
 
   // **True values.** Each chance is the best for the shoot with just that change, and each gain is
-  // exactly what that adds to the shoot's own.
+  // exactly what that adds to the shoot's own. Each saving is exactly what it takes off the cost.
   claim every valuation in result { is_right_value(plan.shoot, valuation) }
 
   var valuations = all_on_offer(plan.shoot).map(extension => value(plan, extension))
-  valuations.sort_with((a, b) => a.gain.is_above(b.gain))
+  valuations.sort_with((a, b) => is_worth_more(a, b))
   valuations
 }
 
+fn is_worth_more(a: Valuation, b: Valuation) -> Bool {
+  if a.gain != b.gain { return a.gain.is_above(b.gain) }
+  a.saving is some(saving) and b.saving is some(other) and saving.is_above(other)
+}
+
 fn value(plan: Plan, extension: Extension) -> Valuation {
-  proved require repeats_no_date(plan.shoot, extension)
+  proved require plan.is_final() and repeats_no_date(plan.shoot, extension)
   claim result.extension == extension and is_right_value(plan.shoot, result)
 
-  changed = extended(copy plan.shoot, extension)
-  chance = Plan(changed).chance()
+  changed = Plan(extended(copy plan.shoot, extension)).priced()
+  chance = changed.chance()
   base = plan.chance()
   gain = chance.minus(base) else panic("more freedom can't lower the best chance")
-  Valuation { extension, chance, gain }
+  Valuation { extension, chance, gain, saving: saving_from(plan, changed) }
+}
+
+fn saving_from(plan: Plan, changed: Plan) -> Money? {
+  proved require plan.is_final() and changed.is_final() and changed.shoot.costs == plan.shoot.costs
+  claim is_right_saving(plan.shoot, changed.shoot, result)
+
+  base = try plan.expected_cost()
+  base.minus(try changed.expected_cost())
 }
 
 fn all_on_offer(shoot: Shoot) -> List<Extension> {

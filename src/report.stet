@@ -76,21 +76,26 @@ fn scene_key(shoot: Shoot) -> Text {
 }
 
 fn value_table(plan: Plan) -> Text {
-  var rows: List<List<Text>> = [["Change", "Date", "Chance", "Gain", "Exact gain"]]
+  proved require plan.is_final()
+
+  var headings: List<Text> = ["Change", "Date", "Chance", "Gain"]
+  var alignments: List<unicode.Align> = [:left, :left, :right, :right]
+  if plan.is_priced() {
+    headings.push("Saving")
+    alignments.push(:right)
+  }
+
+  var rows: List<List<Text>> = [headings + ["Exact gain"]]
   for valuation in extensions.value_all(plan) {
     (change, date) = describe(plan.shoot, valuation.extension)
     gain = valuation.gain
-    rows.push([
-      change,
-      long_date(date),
-      valuation.chance.percent(),
-      gain.percent(),
-      gain.fraction(),
-    ])
+    var cells: List<Text> = [change, long_date(date), valuation.chance.percent(), gain.percent()]
+    if valuation.saving is some(saving) { cells.push(saving.rounded()) }
+    rows.push(cells + [gain.fraction()])
   }
 
   var text = "VALUE OF AN EXTRA DAY OR A LONGER PERMIT\n"
-  text += unicode.format_table(rows, [:left, :left, :right, :right])
+  text += unicode.format_table(rows, alignments)
   text += "Each line is one change on its own, so the gains can't be added together.\n"
   if plan.shoot.spare_days.is_empty() {
     text += "No spare day is listed, so an extra day has the last day's forecast.\n"

@@ -1,6 +1,7 @@
 import ./samples { CostSearch, Sample, SampleDay, SampleScene, calendar_date, weather_names }
 import ./shoot_file
 import ./chance { Chance }
+import ./money { Money }
 
 const calendar = """
   weather sun rain snow
@@ -241,23 +242,67 @@ fn value_rows(sample: Sample, seed: u64) -> List<Text> {
   copy lines[1..lines.size - footnotes]
 }
 
+data ValueRow { text: Text, gain: Chance, saving: Money? }
+
 fn expected_rows(sample: Sample) -> List<Text> {
   best = sample.best_chance()
   var rows = (extra_day_offers(sample) + permit_offers(sample)).map(offer => {
     chance = offer.changed.best_chance()
     gain = chance.minus(best) else panic("an extension never does harm")
-    "{offer.label} {dated(offer.date)} {chance.percent()} {gain.percent()} {gain.fraction()}"
+    var text = "{offer.label} {dated(offer.date)} {chance.percent()} {gain.percent()}"
+    var saving: Money? = none
+    if not sample.costs.is_empty() {
+      amount = sample.expected_cost().minus(offer.changed.expected_cost())
+      text += " {amount.rounded()}"
+      saving = amount
+    }
+
+    ValueRow { text: "{text} {gain.fraction()}", gain, saving }
   })
 
-  // Equal gains stay in the order in which the offers are made.
-  rows.sort_with((a, b) => exact_gain(a).is_above(exact_gain(b)))
-  rows
+  // Sorts are stable, so equal gains go by saving, and then in the order of the offers.
+  rows.sort_with(
+    (a, b) => a.saving is some(own) and b.saving is some(other) and own.is_above(other)
+  )
+  rows.sort_with((a, b) => a.gain.is_above(b.gain))
+  rows.map(row => row.text)
 }
 
 test "the report values every extension and no other, largest gain first" (seed: u64) {
   sample = each(Sample(seed), Sample.long(seed))
   if sample.scenes.is_empty() { return }
   expect value_rows(sample, seed) == expected_rows(sample)
+}
+
+test "with costs, each line has its saving, and equal gains go by saving" (seed: u64) {
+  sample = each(Sample(seed), Sample.long(seed)).with_costs(seed)
+  if sample.scenes.is_empty() { return }
+  expect value_rows(sample, seed) == expected_rows(sample)
+}
+
+test "savings that look the same are ordered by their exact values" {
+  text = report_on("""
+    spare 2027-05-05 sun 1/1000 rain 999/1000
+    spare 2027-05-06 sun 2/1000 rain 998/1000
+    scene Beach | sun
+    scene Sled | snow
+    pickup 1
+    """)
+  expect read_section(text, "VALUE OF AN EXTRA DAY OR A LONGER PERMIT")[1..3]
+    == ["Extra day Thu 2027-05-06 0% 0% 0.00 0", "Extra day Wed 2027-05-05 0% 0% 0.00 0"]
+}
+
+test "a change that costs a tiny amount more shows -0.00" {
+  text = render(shoot_file.parse("""
+    weather sun rain
+    day 2027-05-03 sun 100%
+    day 2027-05-04 sun 99.9% rain 0.1%
+    scene Stunt | sun
+    scene Signpost | sun | 2027-05-01
+    pickup 1 | Stunt
+    pickup 0
+    """))
+  expect text.contains("Permit for Signpost  Mon 2027-05-03  99.90%  99.90%   -0.00  999/1000\n")
 }
 
 // Few generated shoots have permits that end and others that start at the same spare day.
@@ -275,12 +320,6 @@ test "a spare day gets the right lines, however three permits lie around it" {
     [each(permits), each(permits), each(permits)].map(permit => SampleScene { suits: [0], permit })
   sample = Sample { days, spare_days: [SampleDay { date: 3, faces: [3, 0, 3] }], scenes }
   expect value_rows(sample, 0) == expected_rows(sample)
-}
-
-fn exact_gain(row: Str) -> Chance {
-  (_, some(gain)) = row.cut_last(' ') else panic("a row has several columns")
-  Chance.parse(if gain.has('/') { "{gain}" } else { "{gain}/1" })
-    else panic("a row ends with its gain")
 }
 
 // This doesn't depend on how permits are grouped, or on which side of the shoot the day is.

@@ -124,7 +124,8 @@ pub fn Plan.expected_cost(self) -> Money? {
   Money(outlook[@shoot.all_scenes().bits].to_integer(), weight_from(@shoot, 0))
 }
 
-fn weight_from(shoot: Shoot, first_day: Size) -> Nat {
+// Returns the weight of every run of weather from this day to the end.
+pub fn weight_from(shoot: Shoot, first_day: Size) -> Nat {
   require first_day <= shoot.days.size
   claim result.value() == all_weight(shoot, first_day)
 

@@ -3,6 +3,8 @@ import time { Date }
 import unicode
 import zone
 import ./extensions { Extension }
+import ./money { Money }
+import ./pickups { Risk }
 import ./plan { Plan }
 import ./scene_set { SceneId }
 import ./sheet { Call, Page }
@@ -18,12 +20,19 @@ pub fn first_part(plan: Plan) -> Text {
   "{sections.join("\n")}\n"
 }
 
-// The table of values, which plans the shoot again for each line, and then the sheet.
+// The table of values, which plans the shoot again for each line, then any pickups and the sheet.
 pub fn second_part(plan: Plan) -> Text {
   proved require plan.is_final()
 
   var sections: List<Text> = [value_table(plan)]
-  if plan.is_priced() or not plan.chance().is_zero() { sections.push(decision_sheet(plan)) }
+  if plan.expected_cost() is some(cost) {
+    pages = sheet.pages(plan)
+    sections.push(pickup_table(plan.shoot, cost, pickups.risks(plan.shoot, pages)))
+    sections.push(decision_sheet(plan.shoot, pages))
+  } else if not plan.chance().is_zero() {
+    sections.push(decision_sheet(plan.shoot, sheet.pages(plan)))
+  }
+
   sections.join("\n")
 }
 
@@ -112,6 +121,23 @@ fn describe(shoot: Shoot, extension: Extension) -> (Text, Date) {
   }
 }
 
+fn pickup_table(shoot: Shoot, expected: Money, risks: [Risk]) -> Text {
+  var rows: List<List<Text>> = [["", "Scene", "Cost", "Unshot", "Exactly"]]
+  for risk in risks {
+    (id, unshot) = (risk.scene, risk.unshot)
+    rows.push([
+      letter(id),
+      shoot.scenes[id].name,
+      "{shoot.costs[id]}",
+      unshot.percent(),
+      unshot.fraction(),
+    ])
+  }
+
+  "PICKUPS\nExpected cost: {expected.rounded()} (exactly {expected.fraction()})\n"
+    + unicode.format_table(rows, [:left, :left, :right, :right])
+}
+
 fn sheet_heading(shoot: Shoot) -> Text {
   mark = if shoot.has_costs() { "A star" } else { `"lost"` }
   """
@@ -123,11 +149,9 @@ fn sheet_heading(shoot: Shoot) -> Text {
     """
 }
 
-fn decision_sheet(plan: Plan) -> Text {
-  proved require plan.is_final()
-
-  tables = sheet.pages(plan).map(page => page_table(plan.shoot, page))
-  "{sheet_heading(plan.shoot)}\n{tables.join("\n")}"
+fn decision_sheet(shoot: Shoot, pages: [Page]) -> Text {
+  tables = pages.map(page => page_table(shoot, page))
+  "{sheet_heading(shoot)}\n{tables.join("\n")}"
 }
 
 fn page_table(shoot: Shoot, page: Page) -> Text {

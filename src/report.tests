@@ -1,3 +1,4 @@
+import big { Integer, Nat }
 import ./samples { CostSearch, Sample, SampleDay, SampleScene, calendar_date, weather_names }
 import ./shoot_file
 import ./chance { Chance }
@@ -154,6 +155,57 @@ test "a year's wait for sun has a call for every morning" {
 fn read_section(text: Str, heading: Str) -> List<Text> {
   (_, some(below)) = text.cut_text("\n{heading}\n") else panic("the report has no {heading}")
   below.cut_text("\n\n").0.lines().map(line => line.words().list().join(" "))
+}
+
+// Follows a printed sheet forward, checking that each call is legal. Returns how many rolls of the
+// dice end with each list of scenes unshot.
+fn endings(sample: Sample, cells: Map<Text, Text>) -> Map<Text, Int> {
+  var rolls_by_left = Map<Text, Int>()
+  rolls_by_left[alphabet[..sample.scenes.size]] = 1
+  for day, forecast in sample.days {
+    for left, rolls in replace(edit rolls_by_left, Map()) {
+      for weather, faces in forecast.faces {
+        if faces == 0 { continue }
+        key = "{calendar_date(forecast.date)} {left} {weather_names[weather]}"
+        call = if left.is_empty() { "wait" } else { cells[key].trim_suffix("*") }
+        expect call == "wait"
+          or (call.size == 1 and left.contains(call) and sample.allows(call[0] - 'A', day, weather))
+        rolls_by_left.get_or_insert(left.replace(call, ""), 0) += rolls * faces
+      }
+    }
+  }
+
+  rolls_by_left
+}
+
+test "the pickups are just those of a crew that follows the printed sheet" (seed: u64) {
+  sample = each(Sample(seed), Sample.long(seed)).with_costs(seed)
+  if sample.scenes.is_empty() { return }
+  text = render(shoot_file.parse(sample.file(seed)))
+  var finished = 0, unshot = List.filled(sample.scenes.size, 0), total: i128 = 0
+  for left, rolls in endings(sample, read_sheet(text)) {
+    if left.is_empty() { finished = rolls }
+    for scene in left.bytes {
+      unshot[scene - 'A'] += rolls
+      total += i128(rolls) * sample.costs[scene - 'A']
+    }
+  }
+
+  cost = Money(Integer.from_i128(total), Nat.from_u64(u64(sample.all_rolls(0))))
+  var lines: List<Text> = [
+    "Expected cost: {cost.rounded()} (exactly {cost.fraction()})",
+    "Scene Cost Unshot Exactly",
+  ]
+  for id in List
+      .filled_by(unshot.size, scene => scene)
+      .sorted_by(scene => (-unshot[scene], scene)) {
+    chance = sample.chance_of_rolls(0, unshot[id])
+    label = "{alphabet[id..id + 1]} Scene {id}"
+    lines.push("{label} {sample.costs[id]} {chance.percent()} {chance.fraction()}")
+  }
+
+  expect read_section(text, "PICKUPS") == lines
+  expect sample.chance_of_rolls(0, finished) == sample.best_chance()
 }
 
 fn dated(number: Int) -> Text {

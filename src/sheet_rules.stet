@@ -179,6 +179,31 @@ pub spec fn sheet_cost(shoot: Shoot, sheet: [Page], day: Int, left: SceneSet, ki
   sheet_cost(shoot, sheet, day, left, weather) + shoot.days[day].weights[weather].value() * later
 }
 
+// The weight of the runs of weather in which that crew never shoots this scene.
+pub spec fn unshot_weight(
+  shoot: Shoot,
+  sheet: [Page],
+  scene: SceneId,
+  day: Int,
+  left: SceneSet,
+  kinds: Int,
+) -> Int {
+  require 0 <= day, 0 <= kinds <= kinds_on(shoot, day)
+  decreases (shoot.days.size - day, kinds)
+  claim left.has(scene) or result == 0
+
+  if day >= shoot.days.size {
+    return if left.has(scene) { 1 } else { 0 }
+  }
+
+  if kinds == 0 { return 0 }
+  weather: Weather = kinds - 1
+  next = after_call(sheet, day, weather, left) else left
+  later = unshot_weight(shoot, sheet, scene, day + 1, next, kinds_on(shoot, day + 1))
+  unshot_weight(shoot, sheet, scene, day, left, weather)
+    + shoot.days[day].weights[weather].value() * later
+}
+
 pub proof fn sheet_cost_is_least(
   shoot: Shoot,
   sheet: [Page],

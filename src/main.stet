@@ -15,6 +15,10 @@ import ./shoot_file
 //   day 2027-05-04 sun 1/3 rain 2/3
 //   scene Harbor chase | sun | 2027-05-03..2027-05-04
 //   scene Kitchen | any
+//
+// To price the scenes that may be left unshot, give the cost of one, or of all the others:
+//   pickup 10000 | Harbor chase
+//   pickup 2000
 data Options { file: cli.File? }
 
 Options is cli.Cli { file as "FILE" }

@@ -46,8 +46,9 @@ pub fn Money.is_above(self, other: Money) -> Bool {
 
 // The exact value, such as 8000/3 or 5500.
 pub fn Money.fraction(self) -> Text {
-  claim result == decimal(@numerator.value()) + "/" + decimal(@denominator.value())
-    or (@denominator.value() == 1 and result == decimal(@numerator.value()))
+  spec above = signed_decimal(@numerator.value())
+  claim result == above + "/" + decimal(@denominator.value())
+    or (@denominator.value() == 1 and result == above)
 
   if @denominator == Nat.from_u64(1) { "{@numerator}" } else { "{@numerator}/{@denominator}" }
 }

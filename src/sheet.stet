@@ -87,6 +87,7 @@ fn page_for(plan: Plan, day: Size, reached: Set<SceneSet>) -> Page {
 
   weather = plan.shoot.days[day].possible_weather()
   in_order = reached.keys().sorted_by(left => left.list())
+  prove in_order.all_distinct(left => left)
   Page { day, weather, rows: in_order.map(left => row_for(plan, day, weather, left)) }
 }
 

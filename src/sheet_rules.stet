@@ -52,6 +52,7 @@ pub spec fn is_right_page(shoot: Shoot, day: Int, page: Page) -> Bool {
     and every weather, weight in shoot.days[day].weights {
       page.weather.has(weather) == (weight.value() > 0)
     }
+    and page.rows.all_distinct(row => row.left)
     and every row in page.rows { is_right_row(shoot, day, page.weather, row) }
 }
 

@@ -1,7 +1,10 @@
 // Proofs that working backward gives what a location manager wants. They measure the planner's
 // answer against whole strategies and schedules, whose definitions take no maximum. None of this
 // runs.
-import ./optimal { best_over_choices, best_over_weather, best_weight, is_legal }
+import ./optimal {
+  best_over_choices, best_over_weather, best_weight, is_legal, least_cost, least_over_choices,
+  least_over_weather, pickup_cost,
+}
 import ./plan { Plan }
 import ./scene_set { SceneId, SceneSet, set_count }
 import ./shoot { Shoot, Weather }
@@ -97,6 +100,106 @@ pub proof fn no_choice_does_better(
   }
 
   if count > 0 { no_choice_does_better(shoot, day, weather, left, count - 1) }
+}
+
+// The weighted cost of the pickups that a strategy leaves. Its arguments are as for its weight.
+spec fn strategy_cost(
+  shoot: Shoot,
+  seen: [Weather],
+  left: SceneSet,
+  kinds: Int,
+  strategy: Strategy,
+) -> Int {
+  require 0 <= kinds <= kinds_on(shoot, seen.size)
+  decreases (shoot.days.size - seen.size, kinds)
+
+  day = seen.size
+  if day >= shoot.days.size { return pickup_cost(shoot, left, shoot.costs.size) }
+  if kinds == 0 { return 0 }
+  weather: Weather = kinds - 1
+  choice = strategy.choices.get(seen + [weather])
+  next = if is_legal(shoot, day, weather, left, choice) { left.after(choice) } else { left }
+  later = strategy_cost(shoot, seen + [weather], next, kinds_on(shoot, day + 1), strategy)
+  strategy_cost(shoot, seen, left, weather, strategy)
+    + shoot.days[day].weights[weather].value() * later
+}
+
+// **No cheaper way.** No strategy that has the best chance has a lower expected cost.
+pub proof fn no_best_strategy_costs_less(shoot: Shoot, strategy: Strategy) {
+  spec scenes = shoot.all_scenes()
+  spec kinds = kinds_on(shoot, 0)
+  claim if strategy_weight(shoot, [], scenes, kinds, strategy) == best_weight(shoot, 0, scenes) {
+    strategy_cost(shoot, [], scenes, kinds, strategy) >= least_cost(shoot, 0, scenes)
+  }
+
+  cost_is_bounded(shoot, [], scenes, kinds, strategy)
+}
+
+// A strategy only has the best chance if it has it in each kind of weather that can happen. So each
+// of its choices is among those that `least_over_choices` compares.
+proof fn cost_is_bounded(
+  shoot: Shoot,
+  seen: [Weather],
+  left: SceneSet,
+  kinds: Int,
+  strategy: Strategy,
+) {
+  require 0 <= kinds <= kinds_on(shoot, seen.size)
+  decreases (shoot.days.size - seen.size, kinds)
+
+  spec day = seen.size
+  spec cost = strategy_cost(shoot, seen, left, kinds, strategy)
+  claim if day < shoot.days.size {
+    strategy_weight(shoot, seen, left, kinds, strategy) < best_over_weather(shoot, day, left, kinds)
+      or cost >= least_over_weather(shoot, day, left, kinds)
+  } else {
+    cost == least_cost(shoot, day, left)
+  }
+
+  if day < shoot.days.size and kinds > 0 {
+    weather: Weather = kinds - 1
+    choice = strategy.choices.get(seen + [weather])
+    next = if is_legal(shoot, day, weather, left, choice) { left.after(choice) } else { left }
+    kinds_tomorrow = kinds_on(shoot, day + 1)
+    strategy_is_bounded(shoot, seen, left, weather, strategy)
+    strategy_is_bounded(shoot, seen + [weather], next, kinds_tomorrow, strategy)
+    cost_is_bounded(shoot, seen, left, weather, strategy)
+    cost_is_bounded(shoot, seen + [weather], next, kinds_tomorrow, strategy)
+    no_choice_does_better(shoot, day, weather, left, shoot.scenes.size)
+    no_best_choice_costs_less(shoot, day, weather, left, shoot.scenes.size)
+    later_weight = strategy_weight(shoot, seen + [weather], next, kinds_tomorrow, strategy)
+    later_cost = strategy_cost(shoot, seen + [weather], next, kinds_tomorrow, strategy)
+    best = best_over_choices(shoot, day, weather, left, shoot.scenes.size)
+    prove later_weight <= best_weight(shoot, day + 1, next) <= best
+    prove later_weight < best
+      or later_cost >= least_over_choices(shoot, day, weather, left, shoot.scenes.size)
+  }
+}
+
+proof fn no_best_choice_costs_less(
+  shoot: Shoot,
+  day: Int,
+  weather: Weather,
+  left: SceneSet,
+  count: Int,
+) {
+  require 0 <= day < shoot.days.size, 0 <= count <= shoot.scenes.size
+  decreases count
+
+  spec best = best_over_choices(shoot, day, weather, left, count)
+  spec least = least_over_choices(shoot, day, weather, left, count)
+  claim best_weight(shoot, day + 1, left) < best or least_cost(shoot, day + 1, left) >= least
+  claim every scene in 0..count {
+    if is_legal(shoot, day, weather, left, scene) {
+      best_weight(shoot, day + 1, left.without(scene)) < best
+        or least_cost(shoot, day + 1, left.without(scene)) >= least
+    }
+  }
+
+  if count > 0 {
+    no_choice_does_better(shoot, day, weather, left, count - 1)
+    no_best_choice_costs_less(shoot, day, weather, left, count - 1)
+  }
 }
 
 // The weight of the runs of weather in which a crew finishes by making the plan's choices.

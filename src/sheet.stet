@@ -4,8 +4,8 @@ import ./optimal { best_weight, is_legal, least_cost }
 import ./plan { Plan }
 import ./scene_set { SceneId, SceneSet }
 import ./sheet_rules {
-  guides, is_best_call, is_complete, is_reached, is_right_page, is_right_row, leads_to, may_lead_to,
-  sheet_cost, sheet_cost_is_least, sheet_is_attained, sheet_weight,
+  guides, has_no_needless_row, is_best_call, is_complete, is_reached, is_right_page, is_right_row,
+  leads_to, may_lead_to, sheet_cost, sheet_cost_is_least, sheet_is_attained, sheet_weight,
 }
 import ./shoot { Weather }
 import ./strategies { kinds_on, no_choice_does_better }
@@ -42,6 +42,9 @@ pub fn pages(plan: Plan) -> List<Page> {
   // **No morning left out.** Wherever the sheet leads a crew that hasn't finished, it has a row.
   claim is_complete(plan.shoot, result)
 
+  // **No other morning.** Every row has scenes left, and the sheet can lead to it.
+  claim has_no_needless_row(plan.shoot, result)
+
   // **The sheet is enough.** A crew that follows it finishes with exactly the best chance.
   claim sheet_weight(plan.shoot, result, 0, plan.shoot.all_scenes(), kinds_on(plan.shoot, 0))
     == best_weight(plan.shoot, 0, plan.shoot.all_scenes())
@@ -54,10 +57,10 @@ pub fn pages(plan: Plan) -> List<Page> {
 
   var sheet = List<Page>(), reached = Set.of([plan.shoot.all_scenes()])
   for day in 0..plan.shoot.days.size {
-    invariant sheet.size == day
+    invariant sheet.size == day and has_no_needless_row(plan.shoot, sheet)
     invariant every earlier, page in sheet { is_right_page(plan.shoot, earlier, page) }
     invariant every left: SceneSet {
-      if is_reached(plan.shoot, sheet, day, left) { reached.has(left) }
+      reached.has(left) == is_reached(plan.shoot, sheet, day, left)
     }
 
     invariant every earlier in 0..day {
@@ -85,9 +88,13 @@ fn page_for(plan: Plan, day: Size, reached: Set<SceneSet>) -> Page {
     any row in result.rows { row.left == left }
   }
 
+  claim every row in result.rows { reached.has(row.left) }
+
   weather = plan.shoot.days[day].possible_weather()
   in_order = reached.keys().sorted_by(left => left.list())
-  prove in_order.all_distinct(left => left)
+
+  // Sorting neither repeats a morning nor adds one.
+  prove in_order.all_distinct(left => left) and every left in in_order { reached.has(left) }
   Page { day, weather, rows: in_order.map(left => row_for(plan, day, weather, left)) }
 }
 
@@ -121,15 +128,14 @@ fn call_for(plan: Plan, day: Size, weather: Weather, left: SceneSet) -> Call {
 }
 
 fn next_mornings(rows: [Row]) -> Set<SceneSet> {
-  claim every next: SceneSet {
-    if may_lead_to(rows, next) { result.has(next) }
-  }
+  claim every next: SceneSet { result.has(next) == may_lead_to(rows, next) }
 
   var reached = Set<SceneSet>()
   for row in rows {
     spec before = reached
     for column, call in row.calls {
       invariant every next in before { reached.has(next) }
+      invariant every next in reached { may_lead_to(rows, next) }
       invariant every earlier in row.calls[..column] {
         every next: SceneSet {
           if leads_to(row.left, earlier, next) { reached.has(next) }

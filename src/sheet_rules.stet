@@ -91,6 +91,14 @@ pub spec fn is_complete(shoot: Shoot, sheet: [Page]) -> Bool {
   }
 }
 
+pub spec fn has_no_needless_row(shoot: Shoot, sheet: [Page]) -> Bool {
+  every day, page in sheet {
+    every row in page.rows {
+      not row.left.is_empty() and is_reached(shoot, sheet, day, row.left)
+    }
+  }
+}
+
 // The scenes that are left after a crew looks up its call, or none if that's "lost" or missing.
 spec fn after_call(sheet: [Page], day: Int, weather: Weather, left: SceneSet) -> SceneSet? {
   if left.is_empty() { return left }

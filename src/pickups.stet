@@ -6,7 +6,7 @@ import ./chance { Chance }
 import ./optimal { all_weight }
 import ./plan { weight_from }
 import ./scene_set { SceneId, SceneSet }
-import ./sheet { Page, Row }
+import ./sheet { Page }
 import ./sheet_rules { is_right_page, unshot_weight }
 import ./shoot { Shoot }
 import ./strategies { kinds_on }

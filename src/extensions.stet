@@ -100,6 +100,7 @@ fn extra_days(shoot: Shoot) -> List<Extension> {
     invariant every earlier in days[..done] { offers_day(shoot, extensions, earlier) }
 
     for position, group in Group.all {
+      // The groups so far are listed. Without this, the proof takes a long search.
       invariant every seen: Group {
         if Int(seen) < position { offers_group(shoot, extensions, day, seen) }
       }

@@ -182,6 +182,7 @@ fn all_cost_outlooks(plan: Plan) -> List<CostOutlook> {
   var costs = List.filled(days + 1, List<Nat>())
   costs[days] = cost_outlook_at_end(plan.shoot)
   for day in reverse 0..days {
+    // As with chances, all the later days are already right.
     invariant every later in day..=days { is_cost_outlook(plan.shoot, later, costs[later]) }
 
     costs[day] = cost_outlook_on(plan.shoot, day, plan.outlooks[day + 1], costs[day + 1])
@@ -204,8 +205,6 @@ fn total_cost(shoot: Shoot, left: SceneSet) -> Nat {
 
   var total = 0
   for id, cost in shoot.costs {
-    invariant total == pickup_cost(shoot, left, id)
-
     if left.has(id) { total += cost }
   }
 

@@ -132,10 +132,7 @@ fn next_mornings(rows: [Row]) -> Set<SceneSet> {
 
   var reached = Set<SceneSet>()
   for row in rows {
-    spec before = reached
     for column, call in row.calls {
-      invariant every next in before { reached.has(next) }
-      invariant every next in reached { may_lead_to(rows, next) }
       invariant every earlier in row.calls[..column] {
         every next: SceneSet {
           if leads_to(row.left, earlier, next) { reached.has(next) }

@@ -238,6 +238,7 @@ pub proof fn sheet_cost_is_least(
     weather: Weather = kinds - 1
     sheet_cost_is_least(shoot, sheet, day, left, weather)
     if shoot.days[day].weights[weather].value() > 0 {
+      // Today's call leads to a row tomorrow, so the same holds from there.
       call_is_found(shoot, sheet, day, weather, left)
       cheapest_call_is_found(shoot, sheet, day, weather, left)
       if after_call(sheet, day, weather, left) is some(next) {

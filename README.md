@@ -2,7 +2,8 @@
 
 `coverset` works out the exact chance of finishing a location shoot when indoor scenes are held in
 reserve for bad weather. It prints that chance, what an extra day or a longer permit would add to
-it, and a sheet that says what to shoot each morning.
+it, and a sheet that says what to shoot each morning. Given the cost of coming back for each scene,
+it also prices the [pickups](#pickups).
 
     stet release -o out/coverset
     out/coverset examples/lighthouse.shoot
@@ -59,6 +60,8 @@ lower than the one that's printed.
 | `spare DATE sun 50% rain 50%` | A day that isn't in the shoot, to be valued as an extra day. |
 | `scene NAME \| sun cloud` | A scene, and the weather that suits it. A cover set has `any`. |
 | `scene NAME \| sun \| DATE DATE..DATE` | A scene that's only permitted on these dates. A range includes both ends. |
+| `pickup 10000 \| NAME` | What it costs if that scene is still unshot after the last day. |
+| `pickup 2000` | That cost for every scene with no line of its own. |
 
 Dates are written as 2027-05-03. Blank lines, and lines that start with `#`, are skipped. A comment
 needs a line of its own.
@@ -88,6 +91,60 @@ The exit code is 0 for a report, even of an impossible shoot, 1 for a mistake in
 above the table can't be written, even to a closed pipe, the command stops there with 3. A reader
 that leaves after that part, as `head` does, ends it quietly with 141.
 
+## Pickups
+
+A crew that can't finish shoots what it can, and comes back later for the rest, as *pickups*. To
+price them, add lines like these to the shoot at the top of this page:
+
+    pickup 2000
+    pickup 10000 | Harbor chase
+
+They go anywhere after the weather line, and if there are any, every scene needs a cost. A cost is
+plain digits, from 0 to 999999999. Names match apart from case, spacing and invisible characters.
+The report is the same above the table of values, and that part doesn't wait for any cost. Below
+it, you get:
+
+```
+VALUE OF AN EXTRA DAY OR A LONGER PERMIT
+Change                        Date            Chance   Gain  Saving  Exact gain
+Extra day, with permit for A  Wed 2027-05-05  82.22%  8.89%  888.89  4/45
+Extra day                     Wed 2027-05-05  73.33%     0%    0.00  0
+...
+
+PICKUPS
+Expected cost: 2666.67 (exactly 8000/3)
+   Scene          Cost  Unshot  Exactly
+A  Harbor chase  10000  26.67%  4/15
+B  Kitchen        2000      0%  0
+
+DECISION SHEET
+...
+Tue 2027-05-04  chance  sun  rain
+A               33.33%  A    wait*
+B                 100%  B    B
+```
+
+- **The highest chance of finishing still comes first, even where it costs more.** Only between
+  choices with exactly equal chances, including zero, is the lowest expected cost taken. A scene
+  that costs 0 still has to be shot for the shoot to be finished.
+- A saving is the shoot's expected cost, less that of the shoot with just that change. It can be
+  negative, since a change may open a costly way to finish.
+- Unshot is a scene's chance of being left at the end, if the crew follows the sheet.
+- The sheet never says "lost". A call that leaves no chance of finishing has a star, and the sheet
+  carries on. An impossible shoot gets a sheet too.
+
+Pickup lines about double the time and the memory:
+
+| Scenes | Days | Each scene's permit | Without pickup lines | With them |
+|-|-|-|-|-|
+| 12 | 21 | one range | 0.6 seconds, 13 MB | 1.2 seconds, 20 MB |
+| 16 | 22 | one range | 14 seconds, 180 MB | 29 seconds, 350 MB |
+| 20 | 24 | not needed | 19 seconds, 3 GB | 40 seconds, 6 GB |
+| 20 | 24 | one range | 6 minutes, 3 GB | 12 minutes, 6 GB |
+
+They can also make the sheet much longer. If 20 scenes each have just one day on which they can be
+shot, any of them may be left, and the sheet has a million rows.
+
 ## What's proved
 
 These hold for every shoot, on any run that gets as far as an answer. `stet prove --list-claims`
@@ -108,13 +165,20 @@ lists the claims.
 - No way of choosing from the weather so far has a higher chance.
 - The chance is exactly zero if no possible weather lets the shoot be finished, and above zero
   otherwise.
+- All of that holds with costs too. No way of choosing that has the highest chance has a lower
+  expected cost than the one that the planner works out.
 
-**The decision sheet,** before it's turned into text (src/sheet.stet, src/sheet_rules.stet)
+**The decision sheet,** before it's turned into text (src/sheet.stet, src/sheet_rules.stet,
+src/pickups.stet)
 
-- Until the shoot is finished or lost, there's a row for every morning that the sheet can lead to,
-  with its exact chance and a call for each kind of weather that can happen.
-- Each call is legal, and no legal choice is better. It's "lost" just when none leaves any chance.
+- Until the shoot is finished or called "lost", there's one row for every morning that the sheet can
+  lead to, with its exact chance and a call for each kind of weather that can happen. There's no
+  other row.
+- Each call is legal, starred or not, and no legal choice has a higher chance. Just when none leaves
+  any chance, the call is starred if the shoot has costs, and "lost" if it doesn't.
 - A crew that follows the sheet finishes with exactly the planner's chance.
+- With costs, that crew has exactly the planner's expected cost. Each scene is listed once, with
+  exactly that crew's chance of leaving it unshot.
 
 **Extra days and longer permits,** before they're turned into text (src/extensions.stet,
 src/extension_rules.stet)
@@ -125,36 +189,42 @@ src/extension_rules.stet)
   unless it covers that day already, and with no other.
 - There's no other line, and none is given twice. A line's scenes are in order, with none twice.
 - Each chance is the best for the shoot with just that change, and its gain is exact.
+- With costs, each saving is exactly the shoot's expected cost, less that of the changed shoot.
 
 **Printing** (src/main.stet)
 
-- No extra day or longer permit is valued until the report's first part has been written to standard
-  output, with no buffer. That this part is all that's above the table is only tested.
+- No extra day or longer permit is valued, and no plan is priced, until the report's first part has
+  been written to standard output, with no buffer. That this part is all that's above the table is
+  only tested.
 
-**Showing a chance** (src/chance.stet)
+**Showing a chance or a cost** (src/chance.stet, src/money.stet)
 
 - A fraction is written exactly. A percentage is 0% just when the chance is zero, and 100% only when
   it's certain. Any other is rounded to the nearest hundredth, but never shown as 0.00% or 100.00%.
+- An expected cost or a saving is rounded to the nearest hundredth, with halves away from zero.
+  Writing it with its point and its sign is only tested.
 
 ## What's only tested
 
 - **The rest of reading a file:** that a valid one is accepted, that each day's line ends up in the
-  shoot, the scenes with their weather and permits, that no scene is listed twice, and the messages
-  for mistakes.
+  shoot, the scenes with their weather and permits, that no scene is listed twice, that each scene
+  gets the cost on its pickup line, and the messages for mistakes.
 - **The report's text:** which number, date, name or letter goes where, that fractions are in lowest
   terms, and the heading and reason for an impossible shoot. So are the exit codes.
-- **Order and extras:** how ties are broken, that the largest gain comes first, and that there's no
-  needless row on the sheet.
+- **Order:** how ties are broken between equal chances and costs, that the largest gain and then the
+  largest saving come first, and that the likeliest pickup does.
 
 The tests write generated shoots of up to 6 scenes and 17 days as files, with spare days, and read
 the printed report as a user would. They follow its sheet through every run of weather, and compare
-its chance and its whole table of values with an exhaustive search. The built program's report on
-the example has to match examples/lighthouse.report, so save that again if you change the wording.
+its chance and its whole table of values with an exhaustive search. With pickup lines, they also
+compare every call with that search's, and the PICKUPS section with what following the sheet leaves.
+The built program's report on the example has to match examples/lighthouse.report, so save that
+again if you change the wording.
 
 ## What's checked at run time
 
 The proofs of exactness rely on two checks that are made on every call: that dividing by a common
-factor leaves no remainder, and that a chance has a denominator above zero and is at most 1. Every
-run also checks that no extra day or longer permit lowers the chance. A check that failed would stop
-the command with exit code 101, though the part above the table of values may have been printed by
-then.
+factor leaves no remainder, and that a denominator is above zero and a chance is at most 1. Every
+run also checks that no extra day or longer permit lowers the chance, and working out the pickups
+checks that the sheet has each row and call that it looks up. A check that failed would stop the
+command with exit code 101, though the part above the table of values may have been printed by then.

@@ -133,14 +133,14 @@ B                 100%  B    B
 - The sheet never says "lost". A call that leaves no chance of finishing has a star, and the sheet
   carries on. An impossible shoot gets a sheet too.
 
-Pickup lines about double the time and the memory:
+Pickup lines about double the time and the memory, as on these four shoots:
 
 | Scenes | Days | Each scene's permit | Without pickup lines | With them |
 |-|-|-|-|-|
 | 12 | 21 | one range | 0.6 seconds, 13 MB | 1.2 seconds, 20 MB |
 | 16 | 22 | one range | 14 seconds, 180 MB | 29 seconds, 350 MB |
 | 20 | 24 | not needed | 19 seconds, 3 GB | 40 seconds, 6 GB |
-| 20 | 24 | one range | 6 minutes, 3 GB | 12 minutes, 6 GB |
+| 20 | 24 | one range | 5 minutes, 3 GB | 12 minutes, 6 GB |
 
 They can also make the sheet much longer. If 20 scenes each have just one day on which they can be
 shot, any of them may be left, and the sheet has a million rows.

@@ -1,7 +1,7 @@
 # Notes
 
 ## Open questions
-None.
+- Is a `+` row the right way to show two mornings that have the same letters? Once scenes that have run out are left off, a crew that missed one can have the same letters as a crew that can still finish. Their chances and stars differ, and their best scenes may too, so one row for both would break rule 5, 7, 11 or 12. For now both rows stay, and the first crew's is marked, as in `BC+`.
 
 ## Rules that must always hold
 1. No scene is scheduled twice.
@@ -16,7 +16,8 @@ None.
 10. Everything above the table of values is written before any extra day or longer permit is valued, and before any expected cost is worked out. A description with a mistake prints nothing on standard output.
 11. Costs never lower the chance of finishing, and no way of choosing with that chance has a lower expected cost. Every call is legal, starred or not.
 12. The expected cost and each scene's chance of being unshot are exactly what I get by following the sheet. Each saving is exactly what that change alone saves.
-13. A shoot with no pickup line has no costs, savings or stars in its report, and spends no time on them.
+13. A shoot with no pickup line has no costs, savings or stars in its report, and spends no time on them. Nothing is left off its rows.
+14. A scene is never left off a row while its permit still covers that day or a later shooting day. A scene that has run out still counts under PICKUPS.
 
 ## Other rules
 - Days are independent: one day's weather says nothing about another's.
@@ -25,6 +26,8 @@ None.
 - A permit belongs to one scene, so a longer permit is valued for one scene at a time.
 - Between choices with equal chances, even of zero, the lowest expected cost goes first, if there are pickup lines. Then shooting beats waiting. Then the scene that suits the fewest kinds of weather goes first, and then the one that's listed first.
 - The sheet has rows only for mornings that following it can reach. It stops once the shoot is finished, or with no pickup line once it's lost, and leaves out weather that has no chance that day. A crew that departs from it lists the remaining days and scenes, and runs the command again.
+- A page's rows are in alphabetical order of the letters that are shown, with `none` last. A `+` row comes just after the row with the same letters.
+- A page's `Ignore` line names just the scenes that were left off one of its rows, in order. The lines below the rows don't affect the widths of the columns.
 - Percentages are rounded half up to two places, but only an exact 0 or 1 prints as 0% or 100%. Others print as <0.01% or >99.99%.
 - A gain is in percentage points, and the largest comes first. Among equal gains, the larger exact saving comes first. Then extra days come first, by date and then alone, ending, starting and both. Longer permits follow, by scene and then by date.
 - A longer permit adds one shooting day: the nearest before or after one of the permit's ranges.

@@ -2,7 +2,7 @@
 import big { Nat }
 import time { Date }
 import ./chance { add_up }
-import ./scene_set { SceneSet, max_scenes }
+import ./scene_set { SceneId, SceneSet, max_scenes }
 
 // A kind of weather, by its position in `Shoot.weather_names`.
 pub type Weather = Size
@@ -93,4 +93,20 @@ pub fn Shoot.all_scenes(self) -> SceneSet {
   claim every scene in 0..max_scenes { result.has(scene) == (scene < @scenes.size) }
 
   SceneSet.first(@scenes.size)
+}
+
+// True if the scene's permit covers neither this shooting day nor a later one.
+pub fn Shoot.has_run_out(self, scene: SceneId, day: Size) -> Bool {
+  require scene < @scenes.size, day < @days.size
+  claim result
+    == every later in day..@days.size { not @scenes[scene].is_permitted(@days[later].date) }
+
+  // **Nothing is given up.** No weather would let a scene that has run out be shot.
+  claim if result {
+    every later in day..@days.size {
+      every weather: Weather { not @scenes[scene].allows(@days[later].date, weather) }
+    }
+  }
+
+  not @days[day..].any(later => @scenes[scene].is_permitted(later.date))
 }

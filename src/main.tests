@@ -512,10 +512,12 @@ test "an impossible shoot gets a sheet, and rescuing it can cost more" with scen
     is known. A star means that the shoot can no longer be finished.
 
     Mon 2027-05-03  chance  sun
-    AB                  0%  A*
+    A                   0%  A*
+    Ignore B: no permit left.
 
     Tue 2027-05-04  chance  sun    rain
-    B                   0%  wait*  wait*
+    none                0%  wait*  wait*
+    Ignore B: no permit left.
 
     """
   expect_report(input, expected)
@@ -573,8 +575,9 @@ test "with no gain to be had, changes go by their savings" with scenarios {
     ABCD                0%  B*   D*
 
     Tue 2027-05-04  chance  sun  rain
-    ABC                 0%  A*   wait*
-    ACD                 0%  A*   D*
+    A                   0%  A*   wait*
+    AD                  0%  A*   D*
+    Ignore BC: no permit left.
 
     """
   expect_report(input, expected)

@@ -9,6 +9,7 @@ import ./plan { Plan }
 import ./scene_set { SceneId }
 import ./sheet { Call, Page }
 import ./shoot { Day, Scene, Shoot, Span }
+import ./short_sheet { Label }
 
 // Everything above the table of values. It needs no more planning, so it can be printed at once.
 pub fn first_part(plan: Plan) -> Text {
@@ -157,12 +158,27 @@ fn decision_sheet(shoot: Shoot, pages: [Page]) -> Text {
 fn page_table(shoot: Shoot, page: Page) -> Text {
   headings: List<Text> = [long_date(shoot.days[page.day].date), "chance"]
   var rows: List<List<Text>> = [headings + page.weather.map(kind => shoot.weather_names[kind])]
-  for row in page.rows {
-    cells: List<Text> = [letters(row.left.list()), row.chance.percent()]
+  short = short_sheet.shorten(shoot, page)
+  for row in short.rows {
+    cells: List<Text> = [label_text(row.label), row.chance.percent()]
     rows.push(cells + row.calls.map(call_text))
   }
 
-  unicode.format_table(rows, [:left, :right])
+  var text = unicode.format_table(rows, [:left, :right])
+  if not short.ignored.is_empty() {
+    text += "Ignore {letters(short.ignored.list())}: no permit left.\n"
+  }
+
+  if short.rows.any(row => row.label.is_marked) {
+    text += "If an ignored scene is unshot and your letters have a + row, use that one.\n"
+  }
+
+  text
+}
+
+fn label_text(label: Label) -> Text {
+  scenes: Text = if label.shown.is_empty() { "none" } else { letters(label.shown.list()) }
+  if label.is_marked { "{scenes}+" } else { scenes }
 }
 
 fn call_text(call: Call) -> Text {

@@ -44,15 +44,28 @@ test "a tiny chance isn't called impossible" {
   expect not text.contains("IMPOSSIBLE")
 }
 
-// Reads a printed sheet as its user would. The keys are a date, the scenes left and a heading.
+const plus_note = "If an ignored scene is unshot and your letters have a + row, use that one."
+
+// Reads a printed sheet as its user would, from top to bottom. The keys are a date, a row's label
+// and a heading, or a date and "ignore" or "note" for the lines below the rows.
 fn read_sheet(text: Str) -> Map<Text, Text> {
   var cells = Map<Text, Text>()
   (_, some(after_heading)) = text.cut_text("can no longer be finished.\n\n") else return cells
   for block in after_heading.split_text("\n\n") {
-    lines = block.lines().map(line => line.words().list())
-    for row in lines[1..] {
-      for column in 1..row.size {
-        cells["{lines[0][1]} {row[0]} {lines[0][column + 1]}"] = row[column]
+    lines = block.lines()
+    headings = lines[0].words().list()
+    date = headings[1]
+    for line in lines[1..] {
+      if line.strip_prefix("Ignore ") is some(rest) {
+        cells["{date} ignore"] = rest.trim_suffix(": no permit left.")
+      } else if line == plus_note {
+        cells["{date} note"] = line
+      } else {
+        row = line.words().list()
+        expect not cells.has("{date} {row[0]} chance")
+        for column in 1..row.size {
+          cells["{date} {row[0]} {headings[column + 1]}"] = row[column]
+        }
       }
     }
   }
@@ -102,33 +115,107 @@ test "following the printed sheet is legal, and finishes with the best chance" (
   expect walk.unread.is_empty()  // The sheet has nothing that a crew couldn't reach.
 }
 
-// The cells for a sample that has costs, on each morning that the search's choices can lead to.
+fn spell(scenes: [Int]) -> Text { scenes.map(id => alphabet[id..id + 1]).join("") }
+
+// The label for these scenes, on a page that covers these mornings. It gets a + only if another
+// crew has missed nothing, shows the same letters and has a different chance.
+fn expected_label(
+  edit search: CostSearch,
+  day: Int,
+  left: List<Int>,
+  mornings: [List<Int>],
+) -> Text {
+  shown = left.filter(id => not search.sample.has_run_out(id, search.sample.days[day].date))
+  if shown.is_empty() { return "none" }
+  clashes =
+    mornings.has(shown) and search.prospect(day, shown).rolls != search.prospect(day, left).rolls
+  if clashes { "{spell(shown)}+" } else { spell(shown) }
+}
+
+// The cells for a sample that has costs, in order, on each morning that the search's choices can
+// lead to.
 fn expected_sheet(sample: Sample) -> Map<Text, Text> {
   var search = CostSearch { sample }, cells = Map<Text, Text>()
   var mornings: List<List<Int>> = [List.filled_by(sample.scenes.size, id => id)]
   for day, forecast in sample.days {
-    for left in replace(edit mornings, []) {
-      if left.is_empty() { continue }
-      row = "{calendar_date(forecast.date)} {left.map(id => alphabet[id..id + 1]).join("")}"
-      cells["{row} chance"] =
-        sample.chance_of_rolls(day, search.prospect(day, left).rolls).percent()
+    date = calendar_date(forecast.date)
+    today = replace(edit mornings, []).filter(left => not left.is_empty())
+    labeled = today.map(left => (expected_label(edit search, day, left, today), left))
+
+    // As text, + sorts before the capitals, and "none" after them.
+    for (label, left) in labeled.sorted() {
+      chance = sample.chance_of_rolls(day, search.prospect(day, left).rolls)
+      fill_cell(edit cells, "{date} {label} chance", chance.percent())
       for weather, faces in forecast.faces {
         if faces == 0 { continue }
         (choice, later) = search.choose(day, weather, left)
         call = if choice is some(id) { alphabet[id..id + 1] } else { "wait" }
-        cells["{row} {weather_names[weather]}"] = if later.rolls == 0 { "{call}*" } else { call }
+        star = if later.rolls == 0 { "*" } else { "" }
+        fill_cell(edit cells, "{date} {label} {weather_names[weather]}", "{call}{star}")
         mornings.push_unique(left.filter(id => id != choice))
       }
     }
+
+    missed = today.flat_map(left => left.filter(id => sample.has_run_out(id, forecast.date)))
+    if not missed.is_empty() {
+      cells["{date} ignore"] = spell(Set.of(missed).keys().sorted())
+    }
+
+    if labeled.any(((label, _)) => label.has('+')) { cells["{date} note"] = plus_note }
   }
 
   cells
 }
 
+// Mornings that share a row have to agree on each of its cells.
+fn fill_cell(edit cells: Map<Text, Text>, key: Str, cell: Str) {
+  expect cells.get_or_insert(key, cell) == cell
+}
+
 test "with costs, the sheet has the search's calls and stars, and no other rows" (seed: u64) {
   sample = each(Sample(seed), Sample.long(seed)).with_costs(seed)
   if sample.scenes.is_empty() { return }
-  expect read_sheet(render(shoot_file.parse(sample.file(seed)))) == expected_sheet(sample)
+  printed = read_sheet(render(shoot_file.parse(sample.file(seed))))
+  expect printed.into_list() == expected_sheet(sample).into_list()
+}
+
+test "many generated shoots have scenes to ignore, a row with none, or a + row" {
+  sheets = List.filled_by(40, seed => expected_sheet(Sample.long(u64(seed)).with_costs(u64(seed))))
+  for ending in [" ignore", " none chance", "+ chance"] {
+    expect sheets.count(cells => cells.any((key, _) => key.ends_with(ending))) >= 10
+  }
+}
+
+// On Tuesday, either row's call would harm the other crew: C gives up the last chance of finishing,
+// and B adds 44,000 to the expected cost of a shoot that's already lost.
+test "a crew that missed a scene doesn't share a row with one that can still finish" {
+  text = render(shoot_file.parse("""
+    weather sun rain
+    day 2027-05-03 sun 50% rain 50%
+    day 2027-05-04 sun 100%
+    day 2027-05-05 sun 10% rain 90%
+    scene Harbor chase | sun | 2027-05-03
+    scene Signpost | sun | 2027-05-04
+    scene Stunt | sun
+    pickup 1000
+    pickup 50000 | Stunt
+    """))
+  expect text.ends_with("""
+    Mon 2027-05-03  chance  sun  rain
+    ABC              5.00%  A    wait*
+
+    Tue 2027-05-04  chance  sun
+    BC              10.00%  B
+    BC+                 0%  C*
+    Ignore A: no permit left.
+    {plus_note}
+
+    Wed 2027-05-05  chance  sun    rain
+    C               10.00%  C      wait*
+    none                0%  wait*  wait*
+    Ignore AB: no permit left.
+
+    """)
 }
 
 test "costs change nothing above the table of values" (seed: u64) {
@@ -157,6 +244,15 @@ fn read_section(text: Str, heading: Str) -> List<Text> {
   below.cut_text("\n\n").0.lines().map(line => line.words().list().join(" "))
 }
 
+// Finds a crew's row by doing just what the lines below the page's rows say.
+fn find_row(cells: Map<Text, Text>, date: Date, left: Str) -> Text {
+  var shown: Text = left
+  for scene in (cells.get("{date} ignore") else "").chars { shown = shown.replace("{scene}", "") }
+  if shown.is_empty() { return "{date} none" }
+  row = "{date} {shown}"
+  if shown != left and cells.has("{row}+ chance") { "{row}+" } else { row }
+}
+
 // Follows a printed sheet forward, checking that each call is legal. Returns how many rolls of the
 // dice end with each list of scenes unshot.
 fn endings(sample: Sample, cells: Map<Text, Text>) -> Map<Text, Int> {
@@ -166,7 +262,7 @@ fn endings(sample: Sample, cells: Map<Text, Text>) -> Map<Text, Int> {
     for left, rolls in replace(edit rolls_by_left, Map()) {
       for weather, faces in forecast.faces {
         if faces == 0 { continue }
-        key = "{calendar_date(forecast.date)} {left} {weather_names[weather]}"
+        key = "{find_row(cells, calendar_date(forecast.date), left)} {weather_names[weather]}"
         call = if left.is_empty() { "wait" } else { cells[key].trim_suffix("*") }
         expect call == "wait"
           or (call.size == 1 and left.contains(call) and sample.allows(call[0] - 'A', day, weather))

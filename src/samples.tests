@@ -185,6 +185,10 @@ pub fn Sample.allows(self, scene: Int, day: Int, weather: Weather) -> Bool {
   @scenes[scene].suits.has(weather) and @scenes[scene].is_permitted(@days[day].date)
 }
 
+pub fn Sample.has_run_out(self, scene: Int, date: Int) -> Bool {
+  @days.all(day => day.date < date or not @scenes[scene].is_permitted(day.date))
+}
+
 // The rolls that finish, by the day and the scenes that have been shot.
 type Solved = Map<(Int, List<Int>), Int>
 

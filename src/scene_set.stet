@@ -35,6 +35,12 @@ pub fn SceneSet.without(self, scene: SceneId) -> SceneSet {
   SceneSet { bits: @bits & ~(u32(1) << scene) }
 }
 
+pub fn SceneSet.difference(self, other: SceneSet) -> SceneSet {
+  claim every scene in 0..max_scenes { result.has(scene) == (@has(scene) and not other.has(scene)) }
+
+  SceneSet { bits: @bits & ~other.bits }
+}
+
 // The scenes that are left after a day on which this scene, or none, is shot.
 pub fn SceneSet.after(self, choice: SceneId?) -> SceneSet {
   // **Never twice.** The scene that's shot is no longer left, and no other is dropped or put back.
@@ -55,3 +61,4 @@ pub fn SceneSet.list(self) -> List<SceneId> {
 expect SceneSet.first(4).without(1).without(1).list() == [0, 2, 3]
 expect SceneSet.first(1).without(0).is_empty()
 expect SceneSet.first(max_scenes).list().size == max_scenes
+expect SceneSet.first(3).difference(SceneSet.first(4).without(1)).list() == [1]

@@ -6,7 +6,9 @@ import ./optimal {
 import ./scene_set { SceneId, SceneSet }
 import ./sheet { Call, Page, Row }
 import ./shoot { Shoot, Weather }
-import ./strategies { kinds_on, no_choice_does_better, zero_means_impossible }
+import ./strategies {
+  finishing_needs_a_permit, kinds_on, no_choice_does_better, zero_means_impossible,
+}
 
 // **The best call.** It's legal, and no legal choice leaves a higher chance of finishing. It's
 // starred, or "lost" if the shoot has no costs, just when no legal choice leaves any chance. With
@@ -287,4 +289,24 @@ proof fn some_choice_is_best(shoot: Shoot, day: Int, weather: Weather, left: Sce
   }
 
   if count > 0 { some_choice_is_best(shoot, day, weather, left, count - 1) }
+}
+
+// **Only pickups leave scenes behind.** With no costs, a possible shoot's sheet says "lost" before
+// any scene on it runs out.
+pub proof fn nothing_runs_out_without_costs(
+  shoot: Shoot,
+  sheet: [Page],
+  day: Size,
+  left: SceneSet,
+  scene: SceneId,
+) {
+  require not shoot.has_costs(), best_weight(shoot, 0, shoot.all_scenes()) > 0
+  require every number, page in sheet { is_right_page(shoot, number, page) }
+  require day < sheet.size, is_reached(shoot, sheet, day, left)
+  require scene < shoot.scenes.size, left.has(scene)
+  claim not shoot.has_run_out(scene, day)
+
+  zero_means_impossible(shoot, day, left)
+  prove best_weight(shoot, day, left) > 0
+  finishing_needs_a_permit(shoot, day, left, scene)
 }

@@ -319,3 +319,24 @@ proof fn some_choice_finishes(
     zero_means_impossible(shoot, day + 1, left.without(count - 1))
   }
 }
+
+pub proof fn finishing_needs_a_permit(shoot: Shoot, day: Int, left: SceneSet, scene: SceneId) {
+  require 0 <= day, can_finish(shoot, day, left), scene < shoot.scenes.size, left.has(scene)
+  decreases shoot.days.size - day
+  claim any later in day..shoot.days.size {
+    shoot.scenes[scene].is_permitted(shoot.days[later].date)
+  }
+
+  if day < shoot.days.size and not shoot.scenes[scene].is_permitted(shoot.days[day].date) {
+    // Whatever is shot today, this scene is still left tomorrow.
+    prove every next: SceneSet {
+      if can_finish(shoot, day + 1, next) and next.has(scene) {
+        any later in day + 1..shoot.days.size {
+          shoot.scenes[scene].is_permitted(shoot.days[later].date)
+        }
+      }
+    } by {
+      finishing_needs_a_permit(shoot, day + 1, next, scene)
+    }
+  }
+}

@@ -307,6 +307,5 @@ pub proof fn nothing_runs_out_without_costs(
   claim not shoot.has_run_out(scene, day)
 
   zero_means_impossible(shoot, day, left)
-  prove best_weight(shoot, day, left) > 0
   finishing_needs_a_permit(shoot, day, left, scene)
 }

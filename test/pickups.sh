@@ -12,6 +12,15 @@ expect_line '^Chance of finishing: 82.55% (exactly 66041232269669/80000000000000
 expect_line ' wait\*$'
 if grep -w lost out; then echo 'a sheet with costs says "lost"'; exit 1; fi
 
+# On the last day, Cliff picnic may be all that's left, with or without a scene that has run out.
+expect_line '^B  *40.00%  B  *wait\*  wait\*$'
+expect_line '^B+  *0%  B\*  *wait\*  wait\*$'
+expect_line '^Ignore ACDE: no permit left\.$'
+if sed -n '/^Mon 2027-05-17/,$p' out | grep '^[A-T]*[ACDE]'; then
+  echo 'a row shows a scene that has run out'
+  exit 1
+fi
+
 # Twenty scenes in twenty days leave a pickup for each wet day, which is ten on average. An extra
 # day saves one if it's sunny, unless all the others were too.
 printf 'weather sun rain\npickup 999999999\n' > largest

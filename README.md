@@ -142,8 +142,37 @@ Pickup lines about double the time and the memory, as on these four shoots:
 | 20 | 24 | not needed | 19 seconds, 3 GB | 40 seconds, 6 GB |
 | 20 | 24 | one range | 5 minutes, 3 GB | 12 minutes, 6 GB |
 
-They can also make the sheet much longer. If 20 scenes each have just one day on which they can be
-shot, any of them may be left, and the sheet has a million rows.
+### Scenes that have run out
+
+A scene has *run out* once its permit covers neither that day nor any later shooting day. Spare
+days, days off and the weather play no part. It still counts under PICKUPS, but the crew can do
+nothing about it, so the sheet leaves it off the rows:
+
+```
+Tue 2027-05-04  chance  sun    rain
+B                 100%  B      B
+none                0%  wait*  wait*
+Ignore A: no permit left.
+```
+
+To find your row, take the scenes that are unshot, and drop those on the page's `Ignore` line. If
+that drops them all, use the row `none`, which comes last. The others are in alphabetical order.
+
+A crew that has missed a scene may then have the same letters as one that can still finish. Their
+chances differ, and their calls may too, since the first crew only has costs left to save. So each
+has a row, and the one for the crew that missed a scene has a `+`:
+
+```
+Tue 2027-05-04  chance  sun
+BC              10.00%  B
+BC+                 0%  C*
+Ignore A: no permit left.
+If an ignored scene is unshot and your letters have a + row, use that one.
+```
+
+With `pickup 2000`, the lighthouse example's sheet has 348 rows, and its last page has 15. Every mix
+of missed scenes is still worked out, so a short sheet may not be a quick one. If 20 scenes each
+have just one day on which they can be shot, 39 rows stand for a million mornings.
 
 ## What's proved
 
@@ -168,7 +197,7 @@ lists the claims.
 - All of that holds with costs too. No way of choosing that has the highest chance has a lower
   expected cost than the one that the planner works out.
 
-**The decision sheet,** before it's turned into text (src/sheet.stet, src/sheet_rules.stet,
+**The decision sheet,** before any scene is left off its rows (src/sheet.stet, src/sheet_rules.stet,
 src/pickups.stet)
 
 - Until the shoot is finished or called "lost", there's one row for every morning that the sheet can
@@ -179,6 +208,16 @@ src/pickups.stet)
 - A crew that follows the sheet finishes with exactly the planner's chance.
 - With costs, that crew has exactly the planner's expected cost. Each scene is listed once, with
   exactly that crew's chance of leaving it unshot.
+- With no costs, no row of a possible shoot's sheet has a scene that has run out.
+
+**Leaving scenes off a page,** before it's turned into text (src/short_sheet.stet)
+
+- A scene is ignored just when some row had it, and its permit covers neither that day nor a later
+  shooting day. Each row shows all its other scenes.
+- Each row is one that some crew is sent to. No two have the same letters, unless just one has a
+  `+`. A row only has a `+` if a crew that can still finish has those letters too.
+- A crew that finds its row as described above gets just the chance and the calls that it had
+  before any scene was left off. Where rows are merged, that they agree is checked on every call.
 
 **Extra days and longer permits,** before they're turned into text (src/extensions.stet,
 src/extension_rules.stet)
@@ -212,7 +251,7 @@ src/extension_rules.stet)
 - **The report's text:** which number, date, name or letter goes where, that fractions are in lowest
   terms, and the heading and reason for an impossible shoot. So are the exit codes.
 - **Order:** how ties are broken between equal chances and costs, that the largest gain and then the
-  largest saving come first, and that the likeliest pickup does.
+  largest saving come first, that the likeliest pickup does, and the order of a page's rows.
 
 The tests write generated shoots of up to 6 scenes and 17 days as files, with spare days, and read
 the printed report as a user would. They follow its sheet through every run of weather, and compare
@@ -226,5 +265,6 @@ again if you change the wording.
 The proofs of exactness rely on two checks that are made on every call: that dividing by a common
 factor leaves no remainder, and that a denominator is above zero and a chance is at most 1. Every
 run also checks that no extra day or longer permit lowers the chance, and working out the pickups
-checks that the sheet has each row and call that it looks up. A check that failed would stop the
-command with exit code 101, though the part above the table of values may have been printed by then.
+checks that the sheet has each row and call that it looks up. Rows that are merged are checked to
+have the same chance and calls. A check that failed would stop the command with exit code 101,
+though the part above the table of values may have been printed by then.

@@ -176,8 +176,10 @@ have just one day on which they can be shot, 39 rows stand for a million morning
 
 ## What's proved
 
-These hold for every shoot, on any run that gets as far as an answer. `stet prove --list-claims`
-lists the claims.
+These hold for every shoot, on any run that gets as far as an answer, taking each day's weather to
+be independent. Reading the scenes, permits and costs from your file, and putting each answer in its
+place in the report, are [only tested](#whats-only-tested). `stet prove --list-claims` lists the
+claims.
 
 **Reading** (src/shoot_file.stet, src/chance.stet)
 
@@ -194,8 +196,8 @@ lists the claims.
 - No way of choosing from the weather so far has a higher chance.
 - The chance is exactly zero if no possible weather lets the shoot be finished, and above zero
   otherwise.
-- All of that holds with costs too. No way of choosing that has the highest chance has a lower
-  expected cost than the one that the planner works out.
+- All of that holds with costs too. Among the ways of choosing that have the highest chance, the
+  planner's has the lowest expected cost. A way with a lower chance may cost less.
 
 **The decision sheet,** before any scene is left off its rows (src/sheet.stet, src/sheet_rules.stet,
 src/pickups.stet)
@@ -203,8 +205,10 @@ src/pickups.stet)
 - Until the shoot is finished or called "lost", there's one row for every morning that the sheet can
   lead to, with its exact chance and a call for each kind of weather that can happen. There's no
   other row.
-- Each call is legal, starred or not, and no legal choice has a higher chance. Just when none leaves
-  any chance, the call is starred if the shoot has costs, and "lost" if it doesn't.
+- Each call, starred or not, is to wait or to shoot a scene that's left, within its permit and in
+  weather that suits it. No other such choice has a higher chance.
+- A call is "lost" when no choice leaves any chance of finishing, and only then. If the shoot has
+  costs, that call is starred instead.
 - A crew that follows the sheet finishes with exactly the planner's chance.
 - With costs, that crew has exactly the planner's expected cost. Each scene is listed once, with
   exactly that crew's chance of leaving it unshot.
@@ -216,25 +220,29 @@ src/pickups.stet)
   shooting day. Each row shows all its other scenes.
 - Each row is one that some crew is sent to. No two have the same letters, unless just one has a
   `+`. A row only has a `+` if a crew that can still finish has those letters too.
-- A crew that finds its row as described above gets just the chance and the calls that it had
-  before any scene was left off. Where rows are merged, that they agree is checked on every call.
+- A crew that has followed the sheet so far, and finds its row as described above, gets the same
+  chance and calls as before any scene was left off. That relies on a check, made whenever rows are
+  merged, that they agree.
+
+A crew that has departed from the sheet may find a row that's wrong for it, even one that says 100%
+when it can't finish. It should list the days and scenes that are left, and run the command again.
 
 **Extra days and longer permits,** before they're turned into text (src/extensions.stet,
 src/extension_rules.stet)
 
 - Every spare day is valued, or the day after the last if there are none. It's valued alone, with
   all its ending permits, with all its starting permits, and with both groups together.
-- Each scene's permit is valued with the nearest shooting day on each side of each of its ranges,
-  unless it covers that day already, and with no other.
+- A longer permit is valued for the nearest shooting day before and after each range in a scene's
+  permit, unless the permit covers that day already.
 - There's no other line, and none is given twice. A line's scenes are in order, with none twice.
 - Each chance is the best for the shoot with just that change, and its gain is exact.
 - With costs, each saving is exactly the shoot's expected cost, less that of the changed shoot.
 
 **Printing** (src/main.stet)
 
-- No extra day or longer permit is valued, and no plan is priced, until the report's first part has
-  been written to standard output, with no buffer. That this part is all that's above the table is
-  only tested.
+- The report's first part is printed before any extra day or longer permit is valued, and before any
+  expected cost is worked out. It's only tested that this part has everything above the table of
+  values.
 
 **Showing a chance or a cost** (src/chance.stet, src/money.stet)
 

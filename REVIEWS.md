@@ -49,3 +49,76 @@ Each follows from something that README.md or NOTES.md says, but could hurt a us
    itself came within 10 seconds.
 6. **The `+` rows still need an answer** (first in NOTES.md). They're right, but the ticket didn't
    ask for them. They're 70 of the 348 rows on the lighthouse's sheet with `pickup 2000`.
+
+## 2027-01-08, a second review, at 518e092
+
+**One bug found,** in how the sheet reads. No number was wrong.
+
+### Bug: with Hebrew or Arabic weather, the calls appear under the wrong weather
+
+The first kind of weather here is Hebrew for sun, and the second is Hebrew for rain:
+
+    weather שמש גשם
+    day 2027-05-03 שמש 60% גשם 40%
+    day 2027-05-04 שמש 1/3 גשם 2/3
+    scene Harbor | שמש
+    scene Kitchen | any
+
+- **The right answer** has Monday's A under sun and B under rain. README.md allows "your own kinds
+  of weather", the sheet says to "shoot the one under that day's weather", and SPEC.md says that no
+  scene is scheduled in unsuitable weather.
+- **What the program did.** It exits with 0 and no warning. Where right-to-left text is laid out
+  properly, every page's weather is in reverse order, and its calls aren't. In English, it shows:
+
+      Mon 2027-05-03  chance  rain  sun
+      AB              73.33%  A     B
+
+      Tue 2027-05-04  chance  rain  sun
+      A               33.33%  A     lost
+      B                 100%  B     B
+
+  So the crew is sent to the harbor in rain, and told to give up in sun.
+- **How it was seen.** The report was drawn with Pango, GTK's text layout. FriBiDi gives the same
+  order, for Arabic too. The bytes are in the right order, so comparing text won't show this, and
+  nor will a terminal that ignores direction. A left-to-right mark after the name is refused.
+
+### What was tried
+
+- 300 random shoots of the size that SPEC.md describes: 9 to 13 scenes, with 2 to 7 kinds of
+  weather, and 208 with pickup lines. Nothing failed in these comparisons:
+  - With the build from before the ticket. Reports with no pickup line, and everything above the
+    sheet, are the same. All 131,129 old rows lead to the same chance and calls on the shorter
+    sheet. Those calls are legal, and none waits when a scene could be shot.
+  - With the scenes and the weather shuffled. The chance, cost, gains and savings are the same.
+  - With 990 lines from the table of values written into the file. Each gains and saves what it said.
+  - With the build from `stet release`, whose reports are the same.
+- The lighthouse example cut short at each of its 1,383 bytes. It's refused with nothing printed,
+  except for 91 cuts that leave a valid smaller shoot.
+- Links, a named pipe, a terminal, odd file names, input a byte at a time, non-blocking pipes, a
+  reader that stalls for 70 seconds, a file replaced during the run, signals, and output that fails
+  partway. Each gave the whole report or a failing exit status.
+- Up to 27 kinds of weather, 100 spare days, chances with 14 decimal places, and 12 scenes in 1,000
+  days. None took a minute.
+
+### More gaps for the owner to decide
+
+The six above are still open.
+
+7. **Which scene looks at risk can depend on the order of the file.** With `pickup 2000`, the
+   lighthouse's Coast road is second under PICKUPS at 4.47%, and Beach walk is seventh at 0.63%.
+   They differ only in name, and swapping their lines swaps the figures. Both are right for the
+   sheet, but the report doesn't say that a tie decided them. Shuffling changed such a figure in 68
+   of the 208 shoots.
+8. **A longer permit can look worthless when it isn't.** Take a Monday of `sun 10% rain 90%`, a
+   Tuesday of `rain 100%`, a Wednesday of `sun 100%`, and a scene that needs sun and is permitted on
+   Monday. The only permit line is Tuesday's, which gains 0%. A permit for Wednesday would gain 90%.
+   The report doesn't say that only the nearest day is tried.
+9. **Weather that was given no chance has no call.** After `day 2027-05-03 sun 100%`, that page has
+   no column for rain. If it rains anyway, the sheet names no cover set, even when one is free.
+10. **Does "spacing" include a missing space?** NOTES.md says that names that differ only in case or
+    spacing are the same. But `INT. KITCHEN` and `INT.KITCHEN` count as two scenes, which made a
+    one-day shoot impossible, and a pickup line for one doesn't find the other. Turkish `Kapı` and
+    `KAPI` count as two as well.
+11. **Memory grows with the days, and README.md doesn't say so.** Its largest figure is 6 GB. With
+    no permits or pickup lines, 20 scenes in 60 days took over 8 GB, and 12 scenes in 365 days, with
+    chances to 14 decimal places, took 4 GB.

@@ -964,6 +964,125 @@ test "a permit that covers no shooting day has run out from the first morning" w
   expect_report(input, expected)
 }
 
+test "Hebrew weather is marked, so that each call stays under its own" with scenarios {
+  input = """
+    weather שמש גשם
+    day 2027-05-03 שמש 60% גשם 40%
+    day 2027-05-04 שמש 1/3 גשם 2/3
+    scene Harbor | שמש
+    scene Kitchen | any
+    """
+  expected = """
+    2 scenes in 2 days, Mon 2027-05-03 to Tue 2027-05-04
+    Chance of finishing: 73.33% (exactly 11/15)
+
+    SCENES
+       Scene    Weather  Permit
+    A  Harbor   שמש\u{200e}      not needed
+    B  Kitchen  any      not needed
+
+    VALUE OF AN EXTRA DAY OR A LONGER PERMIT
+    Change     Date            Chance   Gain  Exact gain
+    Extra day  Wed 2027-05-05  82.22%  8.89%  4/45
+    Each line is one change on its own, so the gains can't be added together.
+    No spare day is listed, so an extra day has the last day's forecast.
+
+    DECISION SHEET
+    Each morning, find the row for the scenes that are left, and shoot the one
+    under that day's weather. The chance is that of finishing, before the weather
+    is known. "lost" means that the shoot can no longer be finished.
+
+    Mon 2027-05-03  chance  שמש\u{200e}  גשם\u{200e}
+    AB              73.33%  A    B
+
+    Tue 2027-05-04  chance  שמש\u{200e}  גשם\u{200e}
+    A               33.33%  A    lost
+    B                 100%  B    B
+
+    """
+  expect_report(input, expected)
+}
+
+test "a Hebrew scene is marked after its whole name, so that its figures stay in order"
+    with scenarios {
+  input = """
+    weather sun rain
+    day 2027-05-03 sun 3/4 rain 1/4
+    day 2027-05-04 sun 1/2 rain 1/2
+    scene נמל | sun
+    scene INT. מטבח 2 | any
+    pickup 10000 | נמל
+    pickup 2000
+    """
+  expected = """
+    2 scenes in 2 days, Mon 2027-05-03 to Tue 2027-05-04
+    Chance of finishing: 87.50% (exactly 7/8)
+
+    SCENES
+       Scene        Weather  Permit
+    A  נמל\u{200e}          sun      not needed
+    B  INT. מטבח 2\u{200e}  any      not needed
+
+    VALUE OF AN EXTRA DAY OR A LONGER PERMIT
+    Change     Date            Chance   Gain  Saving  Exact gain
+    Extra day  Wed 2027-05-05  93.75%  6.25%  625.00  1/16
+    Each line is one change on its own, so the gains can't be added together.
+    No spare day is listed, so an extra day has the last day's forecast.
+
+    PICKUPS
+    Expected cost: 1250.00 (exactly 1250)
+       Scene         Cost  Unshot  Exactly
+    A  נמל\u{200e}          10000  12.50%  1/8
+    B  INT. מטבח 2\u{200e}   2000      0%  0
+
+    DECISION SHEET
+    Each morning, find the row for the scenes that are left, and shoot the one
+    under that day's weather. The chance is that of finishing, before the weather
+    is known. A star means that the shoot can no longer be finished.
+
+    Mon 2027-05-03  chance  sun  rain
+    AB              87.50%  A    B
+
+    Tue 2027-05-04  chance  sun  rain
+    A               50.00%  A    wait*
+    B                 100%  B    B
+
+    """
+  expect_report(input, expected)
+}
+
+test "Arabic names are marked in a reason, beside a permit and in the table of values"
+    with scenarios {
+  input = """
+    weather شمس غيم مطر
+    day 2027-05-03 شمس 50% غيم 25% مطر 25%
+    day 2027-05-04 شمس 20% غيم 20% مطر 60%
+    scene ميناء | شمس غيم | 2027-05-01..2027-05-02
+    scene Kitchen | any
+    """
+  expected = """
+    2 scenes in 2 days, Mon 2027-05-03 to Tue 2027-05-04
+    Chance of finishing: 0% (exactly 0)
+
+    THIS SHOOT IS IMPOSSIBLE
+    The permit for ميناء\u{200e} covers no shooting day.
+
+    SCENES
+       Scene    Weather  Permit
+    A  ميناء\u{200e}    شمس\u{200e} غيم\u{200e}  2027-05-01..2027-05-02
+    B  Kitchen  any      not needed
+
+    VALUE OF AN EXTRA DAY OR A LONGER PERMIT
+    Change            Date            Chance    Gain  Exact gain
+    Permit for ميناء\u{200e}  Mon 2027-05-03  75.00%  75.00%  3/4
+    Extra day         Wed 2027-05-05      0%      0%  0
+    Each line is one change on its own, so the gains can't be added together.
+    No spare day is listed, so an extra day has the last day's forecast.
+
+    """
+  expect_report(input, expected)
+}
+
 test "the help shows both kinds of pickup line" with scenarios {
   with_tool(() => {
     help = run_command("--help").stdout

@@ -1,5 +1,7 @@
 import big { Integer, Nat }
+import random
 import ./samples { CostSearch, Sample, SampleDay, SampleScene, calendar_date, weather_names }
+import ./screen { as_displayed }
 import ./shoot_file
 import ./chance { Chance }
 import ./money { Money }
@@ -519,4 +521,54 @@ test "many generated shoots have several permits to lengthen, or one to carry in
 
   expect several >= 25
   expect carried_into_gap >= 5
+}
+
+// Right-to-left letters and digits, then others that are wide, joined or have no direction.
+const name_pieces: List<Text> = [
+  "נמל",
+  "شمس",
+  "١٢",
+  "ފެން",
+  "\u{fb2a}",
+  "\u{fefb}",
+  "\u{10900}",
+  "\u{1e900}",
+  "INT.",
+  "e\u{301}",
+  "雨",
+  "❤\u{fe0f}",
+  "2",
+  "-",
+]
+
+fn draw_name(edit rng: random.Rng, between_pieces: Str) -> Text {
+  rng.sample(name_pieces, 1 + rng.below(3)).join(between_pieces)
+}
+
+// Gives the name a stand-in that's as wide, made of a Cyrillic letter that nothing else has.
+fn stand_in(edit names: Map<Text, Text>, name: Str) -> Text {
+  filler = Char.of(u32(0x410 + names.size)) else panic("a shoot has only a few names")
+  plain = "{filler}".repeat(unicode.display_width(name))
+  names[plain] = name
+  plain
+}
+
+test "on a screen, names in any script move nothing else in the report" (seed: u64) {
+  sample = each(Sample(seed), Sample(seed).with_costs(seed))
+  if sample.scenes.is_empty() { return }
+  var rng = random.new(seed), names = Map<Text, Text>()
+  var named = sample.shoot(), plain = sample.shoot()
+  for kind in 0..weather_names.size {
+    named.weather_names[kind] = draw_name(edit rng, "")
+    plain.weather_names[kind] = stand_in(edit names, named.weather_names[kind])
+  }
+
+  for id in 0..sample.scenes.size {
+    named.scenes[id].name = draw_name(edit rng, " ")
+    plain.scenes[id].name = stand_in(edit names, named.scenes[id].name)
+  }
+
+  var expected = render(plain)
+  for filler, name in names { expected = expected.replace(filler, as_displayed(name)) }
+  expect render(named).lines().map(as_displayed).join("\n") == expected.lines().join("\n")
 }

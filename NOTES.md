@@ -18,6 +18,7 @@
 12. The expected cost and each scene's chance of being unshot are exactly what I get by following the sheet. Each saving is exactly what that change alone saves.
 13. A shoot with no pickup line has no costs, savings or stars in its report, and spends no time on them. Nothing is left off its rows.
 14. A scene is never left off a row while its permit still covers that day or a later shooting day. A scene that has run out still counts under PICKUPS.
+15. Whatever script the names are in, every table's columns appear in the order of their headings, and each call appears under its own weather.
 
 ## Other rules
 - Days are independent: one day's weather says nothing about another's.
@@ -40,6 +41,7 @@
 - Pickup lines are matched to scenes once the whole file is read. So a line that can't be read is reported first, then the first pickup line that's repeated or names no scene, and then a scene with no cost.
 - Lines end with LF or CR LF. Any other line break between two pieces of text is refused, even in a comment.
 - A line with a control character or a mark of text direction is refused, unless it's a comment. The message names the first one by its code point, in at least four upper-case hex digits.
+- Wherever the report prints a name that has a character in U+0590–08FF, FB1D–FDFF, FE70–FEFC, 10800–10FFF or 1E800–1EFFF, one left-to-right mark (U+200E) follows the whole name. It takes no width in a column. Other names get no mark, and nor do messages about mistakes.
 - A kind of weather can't be called `any`, or have `|`, `,` or `#` in its name. It's matched exactly, so `Sun` isn't `sun`.
 - A shoot needs at least one day and one scene. A date or a scene's name that's listed twice is refused, and names that differ only in case, spacing or invisible characters are the same.
 - Every kind of space, such as a no-break one, is read as a plain space.

@@ -66,6 +66,10 @@ lower than the one that's printed.
 Dates are written as 2027-05-03. Blank lines, and lines that start with `#`, are skipped. A comment
 needs a line of its own.
 
+Names can be in any script. The report follows a right-to-left name, such as a Hebrew or Arabic one,
+with an invisible left-to-right mark (U+200E), which keeps the columns in order. A description can't
+have that mark, so type such a name, or copy it from the description and not from the report.
+
 An extra day is valued alone, with its *ending* permits, with its *starting* permits, and with both.
 Ending permits cover the nearest shooting day before it, and starting permits the nearest after it,
 but not the day itself. Each gains just that one date.
@@ -258,6 +262,8 @@ src/extension_rules.stet)
   gets the cost on its pickup line, and the messages for mistakes.
 - **The report's text:** which number, date, name or letter goes where, that fractions are in lowest
   terms, and the heading and reason for an impossible shoot. So are the exit codes.
+- **Right-to-left names:** that they move no other column. That's tested with a small model of how a
+  screen lays out such text.
 - **Order:** how ties are broken between equal chances and costs, that the largest gain and then the
   largest saving come first, that the likeliest pickup does, and the order of a page's rows.
 

@@ -1083,6 +1083,17 @@ test "Arabic names are marked in a reason, beside a permit and in the table of v
   expect_report(input, expected)
 }
 
+test "a mark is refused in a description, and a message has none" with scenarios {
+  (line, message) = each(
+    ("scene נמל\u{200e} | sun", "there's a control character (U+200E) in this line"),
+    ("scene Pier | שמש", "'שמש' isn't on the 'weather' line"),
+  )
+  with_tool(() => {
+    expect run_command("", input: "{two_days}\n{line}")
+      == CommandResult { exit_code: 1, stderr: "coverset: line 6: {message}\n" }
+  })
+}
+
 test "the help shows both kinds of pickup line" with scenarios {
   with_tool(() => {
     help = run_command("--help").stdout

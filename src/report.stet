@@ -3,12 +3,13 @@ import time { Date }
 import unicode
 import zone
 import ./extensions { Extension }
+import ./layout
 import ./money { Money }
 import ./pickups { Risk }
 import ./plan { Plan }
 import ./scene_set { SceneId }
 import ./sheet { Call, Page }
-import ./shoot { Day, Scene, Shoot, Span }
+import ./shoot { Day, Scene, Shoot, Span, Weather }
 import ./short_sheet { Label }
 
 // Everything above the table of values. It needs no more planning, so it can be printed at once.
@@ -54,10 +55,11 @@ fn obstacles(shoot: Shoot) -> Text {
   var reasons = ""
   if shoot.scenes.size > shoot.days.size { reasons += "There are more scenes than days.\n" }
   for scene in shoot.scenes {
+    name = layout.name(scene.name)
     if not shoot.days.any(day => scene.is_permitted(day.date)) {
-      reasons += "The permit for {scene.name} covers no shooting day.\n"
+      reasons += "The permit for {name} covers no shooting day.\n"
     } else if not shoot.days.any(day => might_be_shot(scene, day)) {
-      reasons += "The weather for {scene.name} has no chance on any day that it may be shot.\n"
+      reasons += "The weather for {name} has no chance on any day that it may be shot.\n"
     }
   }
 
@@ -75,14 +77,14 @@ fn scene_key(shoot: Shoot) -> Text {
     weather: Text = if scene.suits.size == shoot.weather_names.size {
       "any"
     } else {
-      scene.suits.map(kind => shoot.weather_names[kind]).join(" ")
+      weather_labels(shoot, scene.suits).join(" ")
     }
 
     permit = scene.permit.map(spans => spans.map(span_text).join(" ")) else "not needed"
-    rows.push([letter(id), scene.name, weather, permit])
+    rows.push([letter(id), layout.name(scene.name), weather, permit])
   }
 
-  "SCENES\n{unicode.format_table(rows, [])}"
+  "SCENES\n{layout.format_table(rows, [])}"
 }
 
 fn value_table(plan: Plan) -> Text {
@@ -105,7 +107,7 @@ fn value_table(plan: Plan) -> Text {
   }
 
   var text = "VALUE OF AN EXTRA DAY OR A LONGER PERMIT\n"
-  text += unicode.format_table(rows, alignments)
+  text += layout.format_table(rows, alignments)
   text += "Each line is one change on its own, so the gains can't be added together.\n"
   if plan.shoot.spare_days.is_empty() {
     text += "No spare day is listed, so an extra day has the last day's forecast.\n"
@@ -118,7 +120,7 @@ fn describe(shoot: Shoot, extension: Extension) -> (Text, Date) {
   match extension {
     :extra_day(day, carried) if carried.is_empty() => ("Extra day", day.date)
     :extra_day(day, carried) => ("Extra day, with permit for {letters(carried)}", day.date)
-    :longer_permit(scene, date) => ("Permit for {shoot.scenes[scene].name}", date)
+    :longer_permit(scene, date) => ("Permit for {layout.name(shoot.scenes[scene].name)}", date)
   }
 }
 
@@ -128,7 +130,7 @@ fn pickup_table(shoot: Shoot, expected: Money, risks: [Risk]) -> Text {
     (id, unshot) = (risk.scene, risk.unshot)
     rows.push([
       letter(id),
-      shoot.scenes[id].name,
+      layout.name(shoot.scenes[id].name),
       "{shoot.costs[id]}",
       unshot.percent(),
       unshot.fraction(),
@@ -136,7 +138,7 @@ fn pickup_table(shoot: Shoot, expected: Money, risks: [Risk]) -> Text {
   }
 
   "PICKUPS\nExpected cost: {expected.rounded()} (exactly {expected.fraction()})\n"
-    + unicode.format_table(rows, [:left, :left, :right, :right])
+    + layout.format_table(rows, [:left, :left, :right, :right])
 }
 
 fn sheet_heading(shoot: Shoot) -> Text {
@@ -157,14 +159,14 @@ fn decision_sheet(shoot: Shoot, pages: [Page]) -> Text {
 
 fn page_table(shoot: Shoot, page: Page) -> Text {
   headings: List<Text> = [long_date(shoot.days[page.day].date), "chance"]
-  var rows: List<List<Text>> = [headings + page.weather.map(kind => shoot.weather_names[kind])]
+  var rows: List<List<Text>> = [headings + weather_labels(shoot, page.weather)]
   short = short_sheet.shorten(shoot, page)
   for row in short.rows {
     cells: List<Text> = [label_text(row.label), row.chance.percent()]
     rows.push(cells + row.calls.map(call_text))
   }
 
-  var text = unicode.format_table(rows, [:left, :right])
+  var text = layout.format_table(rows, [:left, :right])
   if not short.ignored.is_empty() {
     text += "Ignore {letters(short.ignored.list())}: no permit left.\n"
   }
@@ -174,6 +176,10 @@ fn page_table(shoot: Shoot, page: Page) -> Text {
   }
 
   text
+}
+
+fn weather_labels(shoot: Shoot, kinds: [Weather]) -> List<Text> {
+  kinds.map(kind => layout.name(shoot.weather_names[kind]))
 }
 
 fn label_text(label: Label) -> Text {

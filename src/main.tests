@@ -1094,6 +1094,57 @@ test "a mark is refused in a description, and a message has none" with scenarios
   })
 }
 
+test "a crew that lost a day is warned that the row at 100% isn't its own" with scenarios {
+  input = """
+    weather sun rain
+    day 2027-05-03 sun 60% rain 40%
+    day 2027-05-04 sun 1/3 rain 2/3
+    scene Harbor | sun | 2027-05-03
+    scene Kitchen | any
+    pickup 2000
+    """
+  expected = """
+    2 scenes in 2 days, Mon 2027-05-03 to Tue 2027-05-04
+    Chance of finishing: 60.00% (exactly 3/5)
+
+    SCENES
+       Scene    Weather  Permit
+    A  Harbor   sun      2027-05-03
+    B  Kitchen  any      not needed
+
+    VALUE OF AN EXTRA DAY OR A LONGER PERMIT
+    Change             Date            Chance    Gain  Saving  Exact gain
+    Permit for Harbor  Tue 2027-05-04  73.33%  13.33%  266.67  2/15
+    Extra day          Wed 2027-05-05  60.00%      0%    0.00  0
+    Each line is one change on its own, so the gains can't be added together.
+    No spare day is listed, so an extra day has the last day's forecast.
+
+    PICKUPS
+    Expected cost: 800.00 (exactly 800)
+       Scene    Cost  Unshot  Exactly
+    A  Harbor   2000  40.00%  2/5
+    B  Kitchen  2000      0%  0
+
+    DECISION SHEET
+    Each morning, find the row for the scenes that are left, and shoot the one
+    under that day's weather. The chance is that of finishing, before the weather
+    is known. A star means that the shoot can no longer be finished.
+    If a day doesn't go as the sheet says, its later rows may be wrong for you.
+    List the days and scenes that are left, and run the command again.
+
+    Mon 2027-05-03  chance  sun  rain
+    AB              60.00%  A    B*
+
+    Tue 2027-05-04  chance  sun    rain
+    B                 100%  B      B
+    none                0%  wait*  wait*
+    Ignore A: no permit left.
+    If an ignored scene is unshot, your chance is 0%, whatever your row says.
+
+    """
+  expect_report(input, expected)
+}
+
 test "the help shows both kinds of pickup line" with scenarios {
   with_tool(() => {
     help = run_command("--help").stdout

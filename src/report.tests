@@ -46,20 +46,23 @@ test "a tiny chance isn't called impossible" {
   expect not text.contains("IMPOSSIBLE")
 }
 
+const missed_warning = "If an ignored scene is unshot, your chance is 0%, whatever your row says."
 const plus_note = "If an ignored scene is unshot and your letters have a + row, use that one."
 
 // Reads a printed sheet as its user would, from top to bottom. The keys are a date, a row's label
-// and a heading, or a date and "ignore" or "note" for the lines below the rows.
+// and a heading, or a date and "ignore", "warning" or "note" for the lines below the rows.
 fn read_sheet(text: Str) -> Map<Text, Text> {
   var cells = Map<Text, Text>()
-  (_, some(after_heading)) = text.cut_text("can no longer be finished.\n\n") else return cells
-  for block in after_heading.split_text("\n\n") {
+  (_, some(whole_sheet)) = text.cut_text("DECISION SHEET\n") else return cells
+  for block in whole_sheet.split_text("\n\n").list()[1..] {
     lines = block.lines()
     headings = lines[0].words().list()
     date = headings[1]
     for line in lines[1..] {
       if line.strip_prefix("Ignore ") is some(rest) {
         cells["{date} ignore"] = rest.trim_suffix(": no permit left.")
+      } else if line == missed_warning {
+        cells["{date} warning"] = line
       } else if line == plus_note {
         cells["{date} note"] = line
       } else {
@@ -253,6 +256,35 @@ fn find_row(cells: Map<Text, Text>, date: Date, left: Str) -> Text {
   if shown.is_empty() { return "{date} none" }
   row = "{date} {shown}"
   if shown != left and cells.has("{row}+ chance") { "{row}+" } else { row }
+}
+
+fn every_mix(scene_count: Int) -> List<List<Int>> {
+  var mixes: List<List<Int>> = [[]]
+  for id in 0..scene_count { mixes.append(mixes.map(mix => mix + [id])) }
+  mixes
+}
+
+// A crew that has departed from the sheet could have any scenes left, on any morning.
+test "whatever a crew has left, the sheet never tells it a better chance than it has" (seed: u64) {
+  sample = each(Sample(seed), Sample.long(seed))
+  if sample.scenes.is_empty() { return }
+  var search = CostSearch { sample: sample.with_costs(seed) }
+  text = render(each(sample.shoot(), search.sample.shoot()))
+  cells = read_sheet(text)
+  for day, forecast in sample.days {
+    date = calendar_date(forecast.date)
+    ignored = cells.get("{date} ignore") else ""
+    for left in every_mix(sample.scenes.size).filter(mix => not mix.is_empty()) {
+      in_row = cells.get("{find_row(cells, date, spell(left))} chance") else continue
+      chance = sample.chance_of_rolls(day, search.prospect(day, left).rolls)
+      if left.any(id => ignored.has(alphabet[id])) {
+        expect cells.has("{date} warning") and chance.is_zero()
+      } else if in_row != chance.percent() {
+        // The row is that of a crew with the same letters, which has missed a scene.
+        expect in_row == "0%" and text.contains("its later rows may be wrong for you")
+      }
+    }
+  }
 }
 
 // Follows a printed sheet forward, checking that each call is legal. Returns how many rolls of the

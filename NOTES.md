@@ -19,6 +19,7 @@
 13. A shoot with no pickup line has no costs, savings or stars in its report, and spends no time on them. Nothing is left off its rows.
 14. A scene is never left off a row while its permit still covers that day or a later shooting day. A scene that has run out still counts under PICKUPS.
 15. Whatever script the names are in, every table's columns appear in the order of their headings, and each call appears under its own weather.
+16. A page that ignores a scene always warns a crew that hasn't shot it.
 
 ## Other rules
 - Days are independent: one day's weather says nothing about another's.
@@ -26,9 +27,9 @@
 - With no spare day listed, the extra day is the day after the last, and has the last day's forecast.
 - A permit belongs to one scene, so a longer permit is valued for one scene at a time.
 - Between choices with equal chances, even of zero, the lowest expected cost goes first, if there are pickup lines. Then shooting beats waiting. Then the scene that suits the fewest kinds of weather goes first, and then the one that's listed first.
-- The sheet has rows only for mornings that following it can reach. It stops once the shoot is finished, or with no pickup line once it's lost, and leaves out weather that has no chance that day. A crew that departs from it lists the remaining days and scenes, and runs the command again.
+- The sheet has rows only for mornings that following it can reach. It stops once the shoot is finished, or with no pickup line once it's lost, and leaves out weather that has no chance that day.
 - A page's rows are in alphabetical order of the letters that are shown, with `none` last. A `+` row comes just after the row with the same letters.
-- A page's `Ignore` line names just the scenes that were left off one of its rows, in order. The lines below the rows don't affect the widths of the columns.
+- A page's `Ignore` line names just the scenes that were left off one of its rows, in order. The warning comes straight after it, before any line about `+` rows. The lines below the rows don't affect the widths of the columns.
 - Percentages are rounded half up to two places, but only an exact 0 or 1 prints as 0% or 100%. Others print as <0.01% or >99.99%.
 - A gain is in percentage points, and the largest comes first. Among equal gains, the larger exact saving comes first. Then extra days come first, by date and then alone, ending, starting and both. Longer permits follow, by scene and then by date.
 - A longer permit adds one shooting day: the nearest before or after one of the permit's ranges.

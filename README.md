@@ -38,6 +38,8 @@ DECISION SHEET
 Each morning, find the row for the scenes that are left, and shoot the one
 under that day's weather. The chance is that of finishing, before the weather
 is known. "lost" means that the shoot can no longer be finished.
+If a day doesn't go as the sheet says, its later rows may be wrong for you.
+List the days and scenes that are left, and run the command again.
 
 Mon 2027-05-03  chance  sun  rain
 AB              73.33%  A    B
@@ -157,10 +159,12 @@ Tue 2027-05-04  chance  sun    rain
 B                 100%  B      B
 none                0%  wait*  wait*
 Ignore A: no permit left.
+If an ignored scene is unshot, your chance is 0%, whatever your row says.
 ```
 
 To find your row, take the scenes that are unshot, and drop those on the page's `Ignore` line. If
 that drops them all, use the row `none`, which comes last. The others are in alphabetical order.
+If you dropped any, your chance is 0%, whatever the row says.
 
 A crew that has missed a scene may then have the same letters as one that can still finish. Their
 chances differ, and their calls may too, since the first crew only has costs left to save. So each
@@ -171,6 +175,7 @@ Tue 2027-05-04  chance  sun
 BC              10.00%  B
 BC+                 0%  C*
 Ignore A: no permit left.
+If an ignored scene is unshot, your chance is 0%, whatever your row says.
 If an ignored scene is unshot and your letters have a + row, use that one.
 ```
 
@@ -228,8 +233,8 @@ src/pickups.stet)
   chance and calls as before any scene was left off. That relies on a check, made whenever rows are
   merged, that they agree.
 
-A crew that has departed from the sheet may find a row that's wrong for it, even one that says 100%
-when it can't finish. It should list the days and scenes that are left, and run the command again.
+A crew that has departed from the sheet may find a row that's wrong for it. The sheet says so, and
+tells it to list the days and scenes that are left, and run the command again.
 
 **Extra days and longer permits,** before they're turned into text (src/extensions.stet,
 src/extension_rules.stet)
@@ -262,6 +267,8 @@ src/extension_rules.stet)
   gets the cost on its pickup line, and the messages for mistakes.
 - **The report's text:** which number, date, name or letter goes where, that fractions are in lowest
   terms, and the heading and reason for an impossible shoot. So are the exit codes.
+- **Warnings:** that a page which ignores a scene warns a crew that hasn't shot it, and that a crew
+  which heeds that is never told a better chance than it has, even if it has departed from the sheet.
 - **Right-to-left names:** that they move no other column. That's tested with a small model of how a
   screen lays out such text.
 - **Order:** how ties are broken between equal chances and costs, that the largest gain and then the

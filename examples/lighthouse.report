@@ -41,6 +41,8 @@ DECISION SHEET
 Each morning, find the row for the scenes that are left, and shoot the one
 under that day's weather. The chance is that of finishing, before the weather
 is known. "lost" means that the shoot can no longer be finished.
+If a day doesn't go as the sheet says, its later rows may be wrong for you.
+List the days and scenes that are left, and run the command again.
 
 Mon 2027-05-03  chance  sun  cloud  rain
 ABCDEFGHIJKL    82.55%  B    A      I

@@ -29,6 +29,8 @@ const two_days_report = """
   Each morning, find the row for the scenes that are left, and shoot the one
   under that day's weather. The chance is that of finishing, before the weather
   is known. "lost" means that the shoot can no longer be finished.
+  If a day doesn't go as the sheet says, its later rows may be wrong for you.
+  List the days and scenes that are left, and run the command again.
 
   Mon 2027-05-03  chance  sun  rain
   AB              73.33%  A    B
@@ -124,6 +126,8 @@ test "a spare day before the shoot is valued with the permits that start after i
     Each morning, find the row for the scenes that are left, and shoot the one
     under that day's weather. The chance is that of finishing, before the weather
     is known. "lost" means that the shoot can no longer be finished.
+    If a day doesn't go as the sheet says, its later rows may be wrong for you.
+    List the days and scenes that are left, and run the command again.
 
     Mon 2027-05-03  chance  sun  rain
     AB              25.00%  A    lost
@@ -167,6 +171,8 @@ test "a spare day between two permits is valued with each, and with both" with s
     Each morning, find the row for the scenes that are left, and shoot the one
     under that day's weather. The chance is that of finishing, before the weather
     is known. "lost" means that the shoot can no longer be finished.
+    If a day doesn't go as the sheet says, its later rows may be wrong for you.
+    List the days and scenes that are left, and run the command again.
 
     Sat 2027-05-08  chance  sun  rain
     AB              12.50%  A    lost
@@ -206,6 +212,8 @@ test "a permit that both ends and starts at a spare day gives one line" with sce
     Each morning, find the row for the scenes that are left, and shoot the one
     under that day's weather. The chance is that of finishing, before the weather
     is known. "lost" means that the shoot can no longer be finished.
+    If a day doesn't go as the sheet says, its later rows may be wrong for you.
+    List the days and scenes that are left, and run the command again.
 
     Fri 2027-05-07  chance  sun  rain
     AB              75.00%  A    B
@@ -254,6 +262,8 @@ test "equal gains go alone, ending, starting, both, and then the longer permits"
     Each morning, find the row for the scenes that are left, and shoot the one
     under that day's weather. The chance is that of finishing, before the weather
     is known. "lost" means that the shoot can no longer be finished.
+    If a day doesn't go as the sheet says, its later rows may be wrong for you.
+    List the days and scenes that are left, and run the command again.
 
     Fri 2027-05-07  chance  sun
     ABC               100%  C
@@ -360,6 +370,8 @@ test "pickup lines add savings, a section of their own and stars" with scenarios
     Each morning, find the row for the scenes that are left, and shoot the one
     under that day's weather. The chance is that of finishing, before the weather
     is known. A star means that the shoot can no longer be finished.
+    If a day doesn't go as the sheet says, its later rows may be wrong for you.
+    List the days and scenes that are left, and run the command again.
 
     Mon 2027-05-03  chance  sun  rain
     AB              73.33%  A    B
@@ -408,6 +420,8 @@ test "a lost shoot carries on with its costliest scene" with scenarios {
     Each morning, find the row for the scenes that are left, and shoot the one
     under that day's weather. The chance is that of finishing, before the weather
     is known. A star means that the shoot can no longer be finished.
+    If a day doesn't go as the sheet says, its later rows may be wrong for you.
+    List the days and scenes that are left, and run the command again.
 
     Mon 2027-05-03  chance  sun  rain
     AB              37.50%  B    wait
@@ -460,6 +474,8 @@ test "a scene that costs nothing still has to be shot, however costly that is" w
     Each morning, find the row for the scenes that are left, and shoot the one
     under that day's weather. The chance is that of finishing, before the weather
     is known. A star means that the shoot can no longer be finished.
+    If a day doesn't go as the sheet says, its later rows may be wrong for you.
+    List the days and scenes that are left, and run the command again.
 
     Mon 2027-05-03  chance  sun
     AB              10.00%  B
@@ -510,14 +526,18 @@ test "an impossible shoot gets a sheet, and rescuing it can cost more" with scen
     Each morning, find the row for the scenes that are left, and shoot the one
     under that day's weather. The chance is that of finishing, before the weather
     is known. A star means that the shoot can no longer be finished.
+    If a day doesn't go as the sheet says, its later rows may be wrong for you.
+    List the days and scenes that are left, and run the command again.
 
     Mon 2027-05-03  chance  sun
     A                   0%  A*
     Ignore B: no permit left.
+    If an ignored scene is unshot, your chance is 0%, whatever your row says.
 
     Tue 2027-05-04  chance  sun    rain
     none                0%  wait*  wait*
     Ignore B: no permit left.
+    If an ignored scene is unshot, your chance is 0%, whatever your row says.
 
     """
   expect_report(input, expected)
@@ -570,6 +590,8 @@ test "with no gain to be had, changes go by their savings" with scenarios {
     Each morning, find the row for the scenes that are left, and shoot the one
     under that day's weather. The chance is that of finishing, before the weather
     is known. A star means that the shoot can no longer be finished.
+    If a day doesn't go as the sheet says, its later rows may be wrong for you.
+    List the days and scenes that are left, and run the command again.
 
     Mon 2027-05-03  chance  sun  rain
     ABCD                0%  B*   D*
@@ -578,6 +600,7 @@ test "with no gain to be had, changes go by their savings" with scenarios {
     A                   0%  A*   wait*
     AD                  0%  A*   D*
     Ignore BC: no permit left.
+    If an ignored scene is unshot, your chance is 0%, whatever your row says.
 
     """
   expect_report(input, expected)
@@ -619,6 +642,8 @@ test "a row whose scenes have all run out says none, and comes last" with scenar
     Each morning, find the row for the scenes that are left, and shoot the one
     under that day's weather. The chance is that of finishing, before the weather
     is known. A star means that the shoot can no longer be finished.
+    If a day doesn't go as the sheet says, its later rows may be wrong for you.
+    List the days and scenes that are left, and run the command again.
 
     Mon 2027-05-03  chance  sun  rain
     AB              60.00%  A    B*
@@ -627,6 +652,7 @@ test "a row whose scenes have all run out says none, and comes last" with scenar
     B                 100%  B      B
     none                0%  wait*  wait*
     Ignore A: no permit left.
+    If an ignored scene is unshot, your chance is 0%, whatever your row says.
 
     """
   expect_report(input, expected)
@@ -672,6 +698,8 @@ test "rows that differ only in scenes that have run out are given once" with sce
     Each morning, find the row for the scenes that are left, and shoot the one
     under that day's weather. The chance is that of finishing, before the weather
     is known. A star means that the shoot can no longer be finished.
+    If a day doesn't go as the sheet says, its later rows may be wrong for you.
+    List the days and scenes that are left, and run the command again.
 
     Mon 2027-05-03  chance  sun  rain
     ABC             50.00%  A    B
@@ -684,6 +712,7 @@ test "rows that differ only in scenes that have run out are given once" with sce
     C                 100%  C      C
     none                0%  wait*  wait*
     Ignore AB: no permit left.
+    If an ignored scene is unshot, your chance is 0%, whatever your row says.
 
     """
   expect_report(input, expected)
@@ -721,6 +750,8 @@ test "with no pickup line, permits that end leave nothing off the sheet" with sc
     Each morning, find the row for the scenes that are left, and shoot the one
     under that day's weather. The chance is that of finishing, before the weather
     is known. "lost" means that the shoot can no longer be finished.
+    If a day doesn't go as the sheet says, its later rows may be wrong for you.
+    List the days and scenes that are left, and run the command again.
 
     Mon 2027-05-03  chance  sun  rain
     ABC             50.00%  A    B
@@ -783,6 +814,8 @@ test "each page names the scenes that were left off its rows" with scenarios {
     Each morning, find the row for the scenes that are left, and shoot the one
     under that day's weather. The chance is that of finishing, before the weather
     is known. A star means that the shoot can no longer be finished.
+    If a day doesn't go as the sheet says, its later rows may be wrong for you.
+    List the days and scenes that are left, and run the command again.
 
     Mon 2027-05-03  chance  sun  rain
     ABCD                0%  A*   B*
@@ -790,11 +823,13 @@ test "each page names the scenes that were left off its rows" with scenarios {
     Tue 2027-05-04  chance  sun  rain
     CD                  0%  C*   D*
     Ignore AB: no permit left.
+    If an ignored scene is unshot, your chance is 0%, whatever your row says.
 
     Wed 2027-05-05  chance  sun  rain
     C                   0%  C*   wait*
     D                   0%  D*   D*
     Ignore AB: no permit left.
+    If an ignored scene is unshot, your chance is 0%, whatever your row says.
 
     """
   expect_report(input, expected)
@@ -835,6 +870,8 @@ test "a gap in a permit isn't its end, but days off and spare days don't count" 
     Each morning, find the row for the scenes that are left, and shoot the one
     under that day's weather. The chance is that of finishing, before the weather
     is known. A star means that the shoot can no longer be finished.
+    If a day doesn't go as the sheet says, its later rows may be wrong for you.
+    List the days and scenes that are left, and run the command again.
 
     Mon 2027-05-03  chance  sun  rain
     A               80.00%  A    wait
@@ -848,6 +885,7 @@ test "a gap in a permit isn't its end, but days off and spare days don't count" 
     Fri 2027-05-07  chance  sun    rain
     none                0%  wait*  wait*
     Ignore A: no permit left.
+    If an ignored scene is unshot, your chance is 0%, whatever your row says.
 
     """
   expect_report(input, expected)
@@ -889,6 +927,8 @@ test "a scene isn't ignored if it's been shot, or only the weather rules it out"
     Each morning, find the row for the scenes that are left, and shoot the one
     under that day's weather. The chance is that of finishing, before the weather
     is known. A star means that the shoot can no longer be finished.
+    If a day doesn't go as the sheet says, its later rows may be wrong for you.
+    List the days and scenes that are left, and run the command again.
 
     Mon 2027-05-03  chance  sun  rain
     AB              50.00%  A    A
@@ -950,15 +990,19 @@ test "a permit that covers no shooting day has run out from the first morning" w
     Each morning, find the row for the scenes that are left, and shoot the one
     under that day's weather. The chance is that of finishing, before the weather
     is known. A star means that the shoot can no longer be finished.
+    If a day doesn't go as the sheet says, its later rows may be wrong for you.
+    List the days and scenes that are left, and run the command again.
 
     Mon 2027-05-03  chance  sun  rain
     ABC                 0%  A*   B*
     Ignore D: no permit left.
+    If an ignored scene is unshot, your chance is 0%, whatever your row says.
 
     Tue 2027-05-04  chance  sun  rain
     BC                  0%  B*   B*
     C                   0%  C*   C*
     Ignore AD: no permit left.
+    If an ignored scene is unshot, your chance is 0%, whatever your row says.
 
     """
   expect_report(input, expected)
@@ -991,6 +1035,8 @@ test "Hebrew weather is marked, so that each call stays under its own" with scen
     Each morning, find the row for the scenes that are left, and shoot the one
     under that day's weather. The chance is that of finishing, before the weather
     is known. "lost" means that the shoot can no longer be finished.
+    If a day doesn't go as the sheet says, its later rows may be wrong for you.
+    List the days and scenes that are left, and run the command again.
 
     Mon 2027-05-03  chance  שמש\u{200e}  גשם\u{200e}
     AB              73.33%  A    B
@@ -1039,6 +1085,8 @@ test "a Hebrew scene is marked after its whole name, so that its figures stay in
     Each morning, find the row for the scenes that are left, and shoot the one
     under that day's weather. The chance is that of finishing, before the weather
     is known. A star means that the shoot can no longer be finished.
+    If a day doesn't go as the sheet says, its later rows may be wrong for you.
+    List the days and scenes that are left, and run the command again.
 
     Mon 2027-05-03  chance  sun  rain
     AB              87.50%  A    B

@@ -148,6 +148,8 @@ fn sheet_heading(shoot: Shoot) -> Text {
     Each morning, find the row for the scenes that are left, and shoot the one
     under that day's weather. The chance is that of finishing, before the weather
     is known. {mark} means that the shoot can no longer be finished.
+    If a day doesn't go as the sheet says, its later rows may be wrong for you.
+    List the days and scenes that are left, and run the command again.
 
     """
 }
@@ -169,6 +171,7 @@ fn page_table(shoot: Shoot, page: Page) -> Text {
   var text = layout.format_table(rows, [:left, :right])
   if not short.ignored.is_empty() {
     text += "Ignore {letters(short.ignored.list())}: no permit left.\n"
+    text += "If an ignored scene is unshot, your chance is 0%, whatever your row says.\n"
   }
 
   if short.rows.any(row => row.label.is_marked) {

@@ -164,6 +164,7 @@ fn expected_sheet(sample: Sample) -> Map<Text, Text> {
     missed = today.flat_map(left => left.filter(id => sample.has_run_out(id, forecast.date)))
     if not missed.is_empty() {
       cells["{date} ignore"] = spell(Set.of(missed).keys().sorted())
+      cells["{date} warning"] = missed_warning
     }
 
     if labeled.any(((label, _)) => label.has('+')) { cells["{date} note"] = plus_note }
@@ -213,12 +214,14 @@ test "a crew that missed a scene doesn't share a row with one that can still fin
     BC              10.00%  B
     BC+                 0%  C*
     Ignore A: no permit left.
+    {missed_warning}
     {plus_note}
 
     Wed 2027-05-05  chance  sun    rain
     C               10.00%  C      wait*
     none                0%  wait*  wait*
     Ignore AB: no permit left.
+    {missed_warning}
 
     """)
 }

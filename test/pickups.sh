@@ -16,6 +16,7 @@ if grep -w lost out; then echo 'a sheet with costs says "lost"'; exit 1; fi
 expect_line '^B  *40.00%  B  *wait\*  wait\*$'
 expect_line '^B+  *0%  B\*  *wait\*  wait\*$'
 expect_line '^Ignore ACDE: no permit left\.$'
+expect_line '^If an ignored scene is unshot, your chance is 0%, whatever your row says\.$'
 if sed -n '/^Mon 2027-05-17/,$p' out | grep '^[A-T]*[ACDE]'; then
   echo 'a row shows a scene that has run out'
   exit 1

@@ -1193,6 +1193,44 @@ test "a crew that lost a day is warned that the row at 100% isn't its own" with 
   expect_report(input, expected)
 }
 
+test "a permit that gains nothing on the nearest day isn't left to look worthless" with scenarios {
+  input = """
+    weather sun rain
+    day 2027-05-03 sun 10% rain 90%
+    day 2027-05-04 rain 100%
+    day 2027-05-05 sun 100%
+    scene Harbor | sun | 2027-05-03
+    """
+  expected = """
+    1 scene in 3 days, Mon 2027-05-03 to Wed 2027-05-05
+    Chance of finishing: 10.00% (exactly 1/10)
+
+    SCENES
+       Scene   Weather  Permit
+    A  Harbor  sun      2027-05-03
+
+    VALUE OF AN EXTRA DAY OR A LONGER PERMIT
+    Change             Date            Chance  Gain  Exact gain
+    Extra day          Thu 2027-05-06  10.00%    0%  0
+    Permit for Harbor  Tue 2027-05-04  10.00%    0%  0
+    Each line is one change on its own, so the gains can't be added together.
+    A longer permit is only tried on the nearest days. Another day may gain more.
+    No spare day is listed, so an extra day has the last day's forecast.
+
+    DECISION SHEET
+    Each morning, find the row for the scenes that are left, and shoot the one
+    under that day's weather. The chance is that of finishing, before the weather
+    is known. "lost" means that the shoot can no longer be finished.
+    If a day doesn't go as the sheet says, its later rows may be wrong for you.
+    List the days and scenes that are left, and run the command again.
+
+    Mon 2027-05-03  chance  sun  rain
+    A               10.00%  A    lost
+
+    """
+  expect_report(input, expected)
+}
+
 test "the help shows both kinds of pickup line" with scenarios {
   with_tool(() => {
     help = run_command("--help").stdout

@@ -465,6 +465,21 @@ test "with costs, each line has its saving, and equal gains go by saving" (seed:
   expect value_rows(sample, seed) == expected_rows(sample)
 }
 
+const nearest_days_note =
+  "A longer permit is only tried on the nearest days. Another day may gain more."
+
+test "if some day for a permit wasn't tried, the table says so" (seed: u64) {
+  sample = each(Sample(seed), Sample.long(seed))
+  if sample.scenes.is_empty() { return }
+  lines = read_section(render(sample.shoot()), "VALUE OF AN EXTRA DAY OR A LONGER PERMIT")
+  for id, scene in sample.scenes {
+    for day in sample.days.filter(day => not scene.is_permitted(day.date)) {
+      was_tried = lines.any(line => line.starts_with("Permit for Scene {id} {dated(day.date)} "))
+      expect was_tried or lines.has(nearest_days_note)
+    }
+  }
+}
+
 test "savings that look the same are ordered by their exact values" {
   text = report_on("""
     spare 2027-05-05 sun 1/1000 rain 999/1000

@@ -32,7 +32,7 @@
 - A page's `Ignore` line names just the scenes that were left off one of its rows, in order. The warning comes straight after it, before any line about `+` rows. The lines below the rows don't affect the widths of the columns.
 - Percentages are rounded half up to two places, but only an exact 0 or 1 prints as 0% or 100%. Others print as <0.01% or >99.99%.
 - A gain is in percentage points, and the largest comes first. Among equal gains, the larger exact saving comes first. Then extra days come first, by date and then alone, ending, starting and both. Longer permits follow, by scene and then by date.
-- A longer permit adds one shooting day: the nearest before or after one of the permit's ranges.
+- A longer permit adds one shooting day: the nearest before or after one of the permit's ranges. A table with a `Permit for` line says that another day may gain more, and no other table does.
 - An extra day's ending permits cover the nearest shooting day before it, and its starting permits the nearest after it, but neither covers the day itself. A spare day isn't a shooting day. On a line that names them, each gains just that one date.
 - An extra day's line is left out if its group of permits is empty, or has the same scenes as an earlier line for that day. A line's letters are in order, with none twice.
 - An impossible shoot gets a reason and the values of extensions. It gets a sheet only if it has a pickup line.

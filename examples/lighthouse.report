@@ -36,6 +36,7 @@ Permit for Ferry arrival       Mon 2027-05-10  82.64%  0.09%  3708340839/4000000
 Permit for Churchyard          Tue 2027-05-04  82.62%  0.07%  52894218141/80000000000000
 Permit for Pub argument        Thu 2027-05-13  82.55%     0%  0
 Each line is one change on its own, so the gains can't be added together.
+A longer permit is only tried on the nearest days. Another day may gain more.
 
 DECISION SHEET
 Each morning, find the row for the scenes that are left, and shoot the one

@@ -166,6 +166,7 @@ test "a spare day between two permits is valued with each, and with both" with s
     Permit for Market              Mon 2027-05-10  12.50%      0%  0
     Permit for Lighthouse          Sat 2027-05-08  12.50%      0%  0
     Each line is one change on its own, so the gains can't be added together.
+    A longer permit is only tried on the nearest days. Another day may gain more.
 
     DECISION SHEET
     Each morning, find the row for the scenes that are left, and shoot the one
@@ -257,6 +258,7 @@ test "equal gains go alone, ending, starting, both, and then the longer permits"
     Permit for School               Tue 2027-05-11    100%    0%  0
     Permit for Bridge               Mon 2027-05-10    100%    0%  0
     Each line is one change on its own, so the gains can't be added together.
+    A longer permit is only tried on the nearest days. Another day may gain more.
 
     DECISION SHEET
     Each morning, find the row for the scenes that are left, and shoot the one
@@ -462,6 +464,7 @@ test "a scene that costs nothing still has to be shot, however costly that is" w
     Extra day            Wed 2027-05-05  19.00%  9.00%   89999999.91  9/100
     Permit for Signpost  Tue 2027-05-04  10.00%     0%  899999999.10  0
     Each line is one change on its own, so the gains can't be added together.
+    A longer permit is only tried on the nearest days. Another day may gain more.
     No spare day is listed, so an extra day has the last day's forecast.
 
     PICKUPS
@@ -514,6 +517,7 @@ test "an impossible shoot gets a sheet, and rescuing it can cost more" with scen
     Permit for Signpost  Mon 2027-05-03  10.00%  10.00%  -44000.00  1/10
     Extra day            Wed 2027-05-05      0%      0%       0.00  0
     Each line is one change on its own, so the gains can't be added together.
+    A longer permit is only tried on the nearest days. Another day may gain more.
     No spare day is listed, so an extra day has the last day's forecast.
 
     PICKUPS
@@ -577,6 +581,7 @@ test "with no gain to be had, changes go by their savings" with scenarios {
     Extra day              Wed 2027-05-05      0%    0%  200.00  0
     Permit for Churchyard  Tue 2027-05-04      0%    0%    0.00  0
     Each line is one change on its own, so the gains can't be added together.
+    A longer permit is only tried on the nearest days. Another day may gain more.
 
     PICKUPS
     Expected cost: 5500.00 (exactly 5500)
@@ -630,6 +635,7 @@ test "a row whose scenes have all run out says none, and comes last" with scenar
     Permit for Harbor chase  Tue 2027-05-04  80.00%  20.00%  2000.00  1/5
     Extra day                Wed 2027-05-05  60.00%      0%     0.00  0
     Each line is one change on its own, so the gains can't be added together.
+    A longer permit is only tried on the nearest days. Another day may gain more.
     No spare day is listed, so an extra day has the last day's forecast.
 
     PICKUPS
@@ -685,6 +691,7 @@ test "rows that differ only in scenes that have run out are given once" with sce
     Permit for Harbor chase  Wed 2027-05-05  60.00%  10.00%  200.00  1/10
     Extra day                Thu 2027-05-06  50.00%      0%    0.00  0
     Each line is one change on its own, so the gains can't be added together.
+    A longer permit is only tried on the nearest days. Another day may gain more.
     No spare day is listed, so an extra day has the last day's forecast.
 
     PICKUPS
@@ -744,6 +751,7 @@ test "with no pickup line, permits that end leave nothing off the sheet" with sc
     Permit for Harbor chase  Wed 2027-05-05  60.00%  10.00%  1/10
     Extra day                Thu 2027-05-06  50.00%      0%  0
     Each line is one change on its own, so the gains can't be added together.
+    A longer permit is only tried on the nearest days. Another day may gain more.
     No spare day is listed, so an extra day has the last day's forecast.
 
     DECISION SHEET
@@ -800,6 +808,7 @@ test "each page names the scenes that were left off its rows" with scenarios {
     Permit for Storm         Tue 2027-05-04      0%    0%  300.00  0
     Permit for Harbor chase  Tue 2027-05-04      0%    0%  150.00  0
     Each line is one change on its own, so the gains can't be added together.
+    A longer permit is only tried on the nearest days. Another day may gain more.
     No spare day is listed, so an extra day has the last day's forecast.
 
     PICKUPS
@@ -860,6 +869,7 @@ test "a gap in a permit isn't its end, but days off and spare days don't count" 
     Permit for Fish market  Tue 2027-05-04  90.00%  10.00%   800.00  1/10
     Permit for Fish market  Fri 2027-05-07  90.00%  10.00%   800.00  1/10
     Each line is one change on its own, so the gains can't be added together.
+    A longer permit is only tried on the nearest days. Another day may gain more.
 
     PICKUPS
     Expected cost: 1600.00 (exactly 1600)
@@ -915,6 +925,7 @@ test "a scene isn't ignored if it's been shot, or only the weather rules it out"
     Permit for Pub argument  Tue 2027-05-04  80.00%  30.00%  600.00  3/10
     Extra day                Thu 2027-05-06  50.00%      0%    0.00  0
     Each line is one change on its own, so the gains can't be added together.
+    A longer permit is only tried on the nearest days. Another day may gain more.
     No spare day is listed, so an extra day has the last day's forecast.
 
     PICKUPS
@@ -976,6 +987,7 @@ test "a permit that covers no shooting day has run out from the first morning" w
     Extra day                Wed 2027-05-05      0%    0%  1200.00  0
     Permit for Ferry         Tue 2027-05-04      0%    0%     0.00  0
     Each line is one change on its own, so the gains can't be added together.
+    A longer permit is only tried on the nearest days. Another day may gain more.
     No spare day is listed, so an extra day has the last day's forecast.
 
     PICKUPS
@@ -1125,6 +1137,7 @@ test "Arabic names are marked in a reason, beside a permit and in the table of v
     Permit for ميناء\u{200e}  Mon 2027-05-03  75.00%  75.00%  3/4
     Extra day         Wed 2027-05-05      0%      0%  0
     Each line is one change on its own, so the gains can't be added together.
+    A longer permit is only tried on the nearest days. Another day may gain more.
     No spare day is listed, so an extra day has the last day's forecast.
 
     """
@@ -1165,6 +1178,7 @@ test "a crew that lost a day is warned that the row at 100% isn't its own" with 
     Permit for Harbor  Tue 2027-05-04  73.33%  13.33%  266.67  2/15
     Extra day          Wed 2027-05-05  60.00%      0%    0.00  0
     Each line is one change on its own, so the gains can't be added together.
+    A longer permit is only tried on the nearest days. Another day may gain more.
     No spare day is listed, so an extra day has the last day's forecast.
 
     PICKUPS

@@ -98,7 +98,8 @@ fn value_table(plan: Plan) -> Text {
   }
 
   var rows: List<List<Text>> = [headings + ["Exact gain"]]
-  for valuation in extensions.value_all(plan) {
+  valuations = extensions.value_all(plan)
+  for valuation in valuations {
     (change, date) = describe(plan.shoot, valuation.extension)
     gain = valuation.gain
     var cells: List<Text> = [change, long_date(date), valuation.chance.percent(), gain.percent()]
@@ -109,6 +110,10 @@ fn value_table(plan: Plan) -> Text {
   var text = "VALUE OF AN EXTRA DAY OR A LONGER PERMIT\n"
   text += layout.format_table(rows, alignments)
   text += "Each line is one change on its own, so the gains can't be added together.\n"
+  if valuations.any(valuation => valuation.extension is :longer_permit(_, _)) {
+    text += "A longer permit is only tried on the nearest days. Another day may gain more.\n"
+  }
+
   if plan.shoot.spare_days.is_empty() {
     text += "No spare day is listed, so an extra day has the last day's forecast.\n"
   }

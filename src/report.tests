@@ -419,12 +419,23 @@ fn permit_offers(sample: Sample) -> List<Offer> {
   offers
 }
 
+const nearest_days_note =
+  "A longer permit is only tried on the nearest days. Another day may gain more."
+
 // The table's rows, without its headings and footnotes.
 fn value_rows(sample: Sample, seed: u64) -> List<Text> {
   text = render(shoot_file.parse(sample.file(seed)))
   lines = read_section(text, "VALUE OF AN EXTRA DAY OR A LONGER PERMIT")
-  footnotes = if sample.spare_days.is_empty() { 2 } else { 1 }
-  copy lines[1..lines.size - footnotes]
+  var footnotes: List<Text> = [
+    "Each line is one change on its own, so the gains can't be added together.",
+  ]
+  if not permit_offers(sample).is_empty() { footnotes.push(nearest_days_note) }
+  if sample.spare_days.is_empty() {
+    footnotes.push("No spare day is listed, so an extra day has the last day's forecast.")
+  }
+
+  expect lines.last_items(footnotes.size) == footnotes
+  copy lines[1..lines.size - footnotes.size]
 }
 
 data ValueRow { text: Text, gain: Chance, saving: Money? }
@@ -464,9 +475,6 @@ test "with costs, each line has its saving, and equal gains go by saving" (seed:
   if sample.scenes.is_empty() { return }
   expect value_rows(sample, seed) == expected_rows(sample)
 }
-
-const nearest_days_note =
-  "A longer permit is only tried on the nearest days. Another day may gain more."
 
 test "if some day for a permit wasn't tried, the table says so" (seed: u64) {
   sample = each(Sample(seed), Sample.long(seed))

@@ -44,5 +44,6 @@
 - A line with a control character or a mark of text direction is refused, unless it's a comment. The message names the first one by its code point, in at least four upper-case hex digits.
 - Wherever the report prints a name that has a character in U+0590–08FF, FB1D–FDFF, FE70–FEFC, 10800–10FFF or 1E800–1EFFF, one left-to-right mark (U+200E) follows the whole name. It takes no width in a column. Other names get no mark, and nor do messages about mistakes.
 - A kind of weather can't be called `any`, or have `|`, `,` or `#` in its name. It's matched exactly, so `Sun` isn't `sun`.
-- A shoot needs at least one day and one scene. A date or a scene's name that's listed twice is refused, and names that differ only in case, spacing or invisible characters are the same.
+- A shoot needs at least one day and one scene. A date or a scene's name that's listed twice is refused.
+- Scenes' names match apart from case and invisible characters. The amount of space between words doesn't matter, but a missing space makes a different name, since `1 2` and `12` may be different scenes. Case is matched by no one language's rules, so `Kapı` and `KAPI` differ too.
 - Every kind of space, such as a no-break one, is read as a plain space.

@@ -107,7 +107,13 @@ price them, add lines like these to the shoot at the top of this page:
     pickup 10000 | Harbor chase
 
 They go anywhere after the weather line, and if there are any, every scene needs a cost. A cost is
-plain digits, from 0 to 999999999. Names match apart from case, spacing and invisible characters.
+plain digits, from 0 to 999999999.
+
+Names match apart from case and invisible characters. The amount of space between words doesn't
+matter, but a missing space makes a different name, so `INT.KITCHEN` doesn't find `INT. KITCHEN`.
+Case is matched by no one language's rules, so `Kapı` and `KAPI` differ too. The same rules decide
+whether a scene is listed twice.
+
 The report is the same above the table of values, and that part doesn't wait for any cost. Below
 it, you get:
 

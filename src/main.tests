@@ -329,6 +329,10 @@ test "a mistake in the pickups prints no report" with scenarios {
       "scene Harbor | sun\npickup 500 | Harbor\npickup 500 | HARBOR",
       "line 6: 'HARBOR' already has a pickup line",
     ),
+    (
+      "scene INT. KITCHEN | any\npickup 5000 | INT.KITCHEN",
+      "line 5: no scene is called 'INT.KITCHEN'",
+    ),
   )
   with_tool(() => {
     expect run_command("", input: "{calendar}\n{lines}\n")
@@ -1240,6 +1244,47 @@ test "a permit that gains nothing on the nearest day isn't left to look worthles
 
     Mon 2027-05-03  chance  sun  rain
     A               10.00%  A    lost
+
+    """
+  expect_report(input, expected)
+}
+
+test "names that differ by a missing space are two scenes, and accents get no mark" with scenarios {
+  input = """
+    weather güneş yağmur
+    day 2027-05-03 güneş 1/2 yağmur 1/2
+    day 2027-05-04 güneş 1/2 yağmur 1/2
+    scene INT. KITCHEN | any
+    scene INT.KITCHEN | güneş
+    """
+  expected = """
+    2 scenes in 2 days, Mon 2027-05-03 to Tue 2027-05-04
+    Chance of finishing: 75.00% (exactly 3/4)
+
+    SCENES
+       Scene         Weather  Permit
+    A  INT. KITCHEN  any      not needed
+    B  INT.KITCHEN   güneş    not needed
+
+    VALUE OF AN EXTRA DAY OR A LONGER PERMIT
+    Change     Date            Chance    Gain  Exact gain
+    Extra day  Wed 2027-05-05  87.50%  12.50%  1/8
+    Each line is one change on its own, so the gains can't be added together.
+    No spare day is listed, so an extra day has the last day's forecast.
+
+    DECISION SHEET
+    Each morning, find the row for the scenes that are left, and shoot the one
+    under that day's weather. The chance is that of finishing, before the weather
+    is known. "lost" means that the shoot can no longer be finished.
+    If a day doesn't go as the sheet says, its later rows may be wrong for you.
+    List the days and scenes that are left, and run the command again.
+
+    Mon 2027-05-03  chance  güneş  yağmur
+    AB              75.00%  B      A
+
+    Tue 2027-05-04  chance  güneş  yağmur
+    A                 100%  A      A
+    B               50.00%  B      lost
 
     """
   expect_report(input, expected)

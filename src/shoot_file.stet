@@ -190,7 +190,8 @@ fn parse_scene(shoot: Shoot, text: Str) -> Scene {
   Scene { name, suits, permit }
 }
 
-// Names are the same if they differ only in case, in spacing or in characters that can't be seen.
+// Names are the same if they differ only in case, in the amount of space between words or in
+// characters that can't be seen.
 fn name_key(name: Str) -> Text {
   var visible = ""
   for char in name.chars {

@@ -178,12 +178,19 @@ test "a scene has the cost on its own pickup line, or else the one with no name"
   expect not parse("{valid}\n# pickup 7").has_costs()
 }
 
-test "a pickup's name matches apart from case, spacing and invisible characters" {
+test "a pickup's name matches apart from case, extra space and invisible characters" {
   name = each("HARBOR CHASE #2", "harbor \t chase\u{a0}#2", "Har\u{ad}bor \u{200b} chase #2")
   text = "{valid}\npickup 1\npickup 5 | {name}"
   expect parse(text).costs == [5, 1]
   expect complaint("{text}\npickup 5 | Harbor chase #2")
     == "line 11: 'Harbor chase #2' already has a pickup line"
+}
+
+test "a missing space makes a different name, and so does one language's own capital" {
+  (name, other) = each(("1 2", "12"), ("INT. KITCHEN", "INT.KITCHEN"), ("Kapı", "KAPI"))
+  text = "{valid}\nscene {name} | any\npickup 5 | {other}\npickup 1"
+  expect complaint(text) == "line 10: no scene is called '{other}'"
+  expect parse("{text}\nscene {other} | any").costs == [1, 1, 1, 5]
 }
 
 test "a pickup line in any other form is refused" {

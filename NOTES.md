@@ -1,7 +1,7 @@
 # Notes
 
 ## Open questions
-- Is a `+` row the right way to show two mornings that have the same letters? Once scenes that have run out are left off, a crew that missed one can have the same letters as a crew that can still finish. Their chances and stars differ, and their best scenes may too, so one row for both would break rule 5, 7, 11 or 12. For now both rows stay, and the first crew's is marked, as in `BC+`.
+None.
 
 ## Rules that must always hold
 1. No scene is scheduled twice.
@@ -28,6 +28,7 @@
 - A permit belongs to one scene, so a longer permit is valued for one scene at a time.
 - Between choices with equal chances, even of zero, the lowest expected cost goes first, if there are pickup lines. Then shooting beats waiting. Then the scene that suits the fewest kinds of weather goes first, and then the one that's listed first.
 - The sheet has rows only for mornings that following it can reach. It stops once the shoot is finished, or with no pickup line once it's lost, and leaves out weather that has no chance that day.
+- Once scenes that have run out are left off, a crew that missed one can have the same letters as a crew that can still finish. Each then has its own row, and the first crew's has a `+`, as in `BC+`. One row for both would break rule 5, 7, 11 or 12.
 - A page's rows are in alphabetical order of the letters that are shown, with `none` last. A `+` row comes just after the row with the same letters.
 - A page's `Ignore` line names just the scenes that were left off one of its rows, in order. The warning comes straight after it, before any line about `+` rows. The lines below the rows don't affect the widths of the columns.
 - Percentages are rounded half up to two places, but only an exact 0 or 1 prints as 0% or 100%. Others print as <0.01% or >99.99%.

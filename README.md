@@ -239,6 +239,8 @@ src/pickups.stet)
 - A crew that has followed the sheet so far, and finds its row as described above, gets the same
   chance and calls as before any scene was left off. That relies on a check, made whenever rows are
   merged, that they agree.
+- A crew that hasn't shot a scene that has run out has no chance of finishing, whether or not it has
+  followed the sheet (src/sheet_rules.stet).
 
 A crew that has departed from the sheet may find a row that's wrong for it. The sheet says so, and
 tells it to list the days and scenes that are left, and run the command again.

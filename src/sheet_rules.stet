@@ -309,3 +309,19 @@ pub proof fn nothing_runs_out_without_costs(
   zero_means_impossible(shoot, day, left)
   finishing_needs_a_permit(shoot, day, left, scene)
 }
+
+// **The warning is true.** Any crew that still has a scene that has run out has no chance, whether
+// or not it has followed the sheet.
+pub proof fn missed_scene_leaves_no_chance(
+  shoot: Shoot,
+  day: Size,
+  left: SceneSet,
+  scene: SceneId,
+) {
+  require day < shoot.days.size, scene < shoot.scenes.size
+  require left.has(scene), shoot.has_run_out(scene, day)
+  claim best_weight(shoot, day, left) == 0
+
+  zero_means_impossible(shoot, day, left)
+  if best_weight(shoot, day, left) > 0 { finishing_needs_a_permit(shoot, day, left, scene) }
+}

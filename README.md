@@ -93,6 +93,17 @@ lines is valued.
 | 16 | 22 | one range | 15 seconds |
 | 20 | 24 | one range | 6 minutes, and 3 GB |
 
+Memory grows with the days and with the digits in the chances, and doubles with each scene. The
+command sets no limit on it. These shoots have no permits or pickup lines:
+
+| Scenes | Days | Each day's chances | Memory |
+|-|-|-|-|
+| 16 | 60 | `sun 63% rain 37%` | 0.6 GB |
+| 16 | 120 | the same | 1.6 GB |
+| 17 | 60 | the same | 1.2 GB |
+| 20 | 60 | the same | 9 GB |
+| 16 | 60 | `sun 63.1234567% rain 36.8765433%` | 1.4 GB |
+
 The exit code is 0 for a report, even of an impossible shoot, 1 for a mistake in the description,
 2 for a wrong argument or an unreadable file, and 3 if the output couldn't be written. If the part
 above the table can't be written, even to a closed pipe, the command stops there with 3. A reader

@@ -30,7 +30,7 @@ None.
 - The sheet has rows only for mornings that following it can reach. It stops once the shoot is finished, or with no pickup line once it's lost, and leaves out weather that has no chance that day.
 - Once scenes that have run out are left off, a crew that missed one can have the same letters as a crew that can still finish. Each then has its own row, and the first crew's has a `+`, as in `BC+`. One row for both would break rule 5, 7, 11 or 12.
 - A page's rows are in alphabetical order of the letters that are shown, with `none` last. A `+` row comes just after the row with the same letters.
-- A page's `Ignore` line names just the scenes that were left off one of its rows, in order. The warning comes straight after it, before any line about `+` rows. The lines below the rows don't affect the widths of the columns.
+- A page's `Ignore` line names just the scenes that were left off one of its rows, in order. Rule 16's warning comes straight after it, before any line about `+` rows. The lines below the rows don't affect the widths of the columns.
 - Percentages are rounded half up to two places, but only an exact 0 or 1 prints as 0% or 100%. Others print as <0.01% or >99.99%.
 - A gain is in percentage points, and the largest comes first. Among equal gains, the larger exact saving comes first. Then extra days come first, by date and then alone, ending, starting and both. Longer permits follow, by scene and then by date.
 - A longer permit adds one shooting day: the nearest before or after one of the permit's ranges. A table with a `Permit for` line says that another day may gain more, and no other table does.

@@ -77,8 +77,8 @@ Ending permits cover the nearest shooting day before it, and starting permits th
 but not the day itself. Each gains just that one date.
 
 A permit belongs to one scene, and a longer permit is valued for one scene at a time. That can
-understate a longer permit for a location that several scenes share. It's only tried on the nearest
-shooting day before and after each of its ranges, and the report says that another day may gain more.
+understate a longer permit for a location that several scenes share. A longer permit is only tried on
+the nearest shooting day before and after each range, so another day may gain more.
 
 The shoot is planned again for each line in the table of values, so the time grows with the days,
 the spare days and the separate dates or ranges in the permits. Each further scene doubles it, and
@@ -287,8 +287,8 @@ src/extension_rules.stet)
   gets the cost on its pickup line, and the messages for mistakes.
 - **The report's text:** which number, date, name or letter goes where, that fractions are in lowest
   terms, and the heading and reason for an impossible shoot. So are the exit codes.
-- **Warnings:** that a page which ignores a scene warns a crew that hasn't shot it, and that a crew
-  which heeds that is never told a better chance than it has, even if it has departed from the sheet.
+- **Warnings:** that a page which ignores a scene warns a crew that hasn't shot it. With that
+  warning, no crew is told a better chance than it has, even if it has departed from the sheet.
   Also that the table of values says so whenever some day for a permit wasn't tried.
 - **Right-to-left names:** that they move no other column. That's tested with a small model of how a
   screen lays out such text.

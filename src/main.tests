@@ -1,5 +1,9 @@
 // These tests run the real main on a simulated machine.
 import server/scenarios { CommandResult, run_command, start_command, write_file }
+import ./testing/wording {
+  missed_warning, nearest_days_note, no_spare_note, one_change_note, opening_with_costs,
+  opening_without_costs,
+}
 
 const two_days = """
   weather sun rain
@@ -22,15 +26,11 @@ const two_days_report = """
   Change                        Date            Chance   Gain  Exact gain
   Extra day, with permit for A  Wed 2027-05-05  82.22%  8.89%  4/45
   Extra day                     Wed 2027-05-05  73.33%     0%  0
-  Each line is one change on its own, so the gains can't be added together.
-  No spare day is listed, so an extra day has the last day's forecast.
+  {one_change_note}
+  {no_spare_note}
 
   DECISION SHEET
-  Each morning, find the row for the scenes that are left, and shoot the one
-  under that day's weather. The chance is that of finishing, before the weather
-  is known. "lost" means that the shoot can no longer be finished.
-  If a day doesn't go as the sheet says, its later rows may be wrong for you.
-  List the days and scenes that are left, and run the command again.
+  {opening_without_costs}
 
   Mon 2027-05-03  chance  sun  rain
   AB              73.33%  A    B
@@ -120,14 +120,10 @@ test "a spare day before the shoot is valued with the permits that start after i
     Change                         Date            Chance    Gain  Exact gain
     Extra day, with permit for AB  Sun 2027-05-02  70.00%  45.00%  9/20
     Extra day                      Sun 2027-05-02  25.00%      0%  0
-    Each line is one change on its own, so the gains can't be added together.
+    {one_change_note}
 
     DECISION SHEET
-    Each morning, find the row for the scenes that are left, and shoot the one
-    under that day's weather. The chance is that of finishing, before the weather
-    is known. "lost" means that the shoot can no longer be finished.
-    If a day doesn't go as the sheet says, its later rows may be wrong for you.
-    List the days and scenes that are left, and run the command again.
+    {opening_without_costs}
 
     Mon 2027-05-03  chance  sun  rain
     AB              25.00%  A    lost
@@ -165,15 +161,11 @@ test "a spare day between two permits is valued with each, and with both" with s
     Extra day                      Sun 2027-05-09  12.50%      0%  0
     Permit for Market              Mon 2027-05-10  12.50%      0%  0
     Permit for Lighthouse          Sat 2027-05-08  12.50%      0%  0
-    Each line is one change on its own, so the gains can't be added together.
-    A longer permit is only tried on the nearest days. Another day may gain more.
+    {one_change_note}
+    {nearest_days_note}
 
     DECISION SHEET
-    Each morning, find the row for the scenes that are left, and shoot the one
-    under that day's weather. The chance is that of finishing, before the weather
-    is known. "lost" means that the shoot can no longer be finished.
-    If a day doesn't go as the sheet says, its later rows may be wrong for you.
-    List the days and scenes that are left, and run the command again.
+    {opening_without_costs}
 
     Sat 2027-05-08  chance  sun  rain
     AB              12.50%  A    lost
@@ -207,14 +199,10 @@ test "a permit that both ends and starts at a spare day gives one line" with sce
     Change                        Date            Chance    Gain  Exact gain
     Extra day, with permit for A  Sat 2027-05-08  87.50%  12.50%  1/8
     Extra day                     Sat 2027-05-08  75.00%      0%  0
-    Each line is one change on its own, so the gains can't be added together.
+    {one_change_note}
 
     DECISION SHEET
-    Each morning, find the row for the scenes that are left, and shoot the one
-    under that day's weather. The chance is that of finishing, before the weather
-    is known. "lost" means that the shoot can no longer be finished.
-    If a day doesn't go as the sheet says, its later rows may be wrong for you.
-    List the days and scenes that are left, and run the command again.
+    {opening_without_costs}
 
     Fri 2027-05-07  chance  sun  rain
     AB              75.00%  A    B
@@ -257,15 +245,11 @@ test "equal gains go alone, ending, starting, both, and then the longer permits"
     Permit for Quay                 Fri 2027-05-07    100%    0%  0
     Permit for School               Tue 2027-05-11    100%    0%  0
     Permit for Bridge               Mon 2027-05-10    100%    0%  0
-    Each line is one change on its own, so the gains can't be added together.
-    A longer permit is only tried on the nearest days. Another day may gain more.
+    {one_change_note}
+    {nearest_days_note}
 
     DECISION SHEET
-    Each morning, find the row for the scenes that are left, and shoot the one
-    under that day's weather. The chance is that of finishing, before the weather
-    is known. "lost" means that the shoot can no longer be finished.
-    If a day doesn't go as the sheet says, its later rows may be wrong for you.
-    List the days and scenes that are left, and run the command again.
+    {opening_without_costs}
 
     Fri 2027-05-07  chance  sun
     ABC               100%  C
@@ -308,7 +292,7 @@ test "a spare day isn't a shooting day, so permits are carried across it" with s
     Extra day, with permit for AB  Sat 2027-05-01  33.33%  33.33%  1/3
     Extra day                      Sat 2027-05-01      0%      0%  0
     Extra day                      Sun 2027-05-02      0%      0%  0
-    Each line is one change on its own, so the gains can't be added together.
+    {one_change_note}
 
     """
   expect_report(input, expected)
@@ -363,8 +347,8 @@ test "pickup lines add savings, a section of their own and stars" with scenarios
     Change                        Date            Chance   Gain  Saving  Exact gain
     Extra day, with permit for A  Wed 2027-05-05  82.22%  8.89%  888.89  4/45
     Extra day                     Wed 2027-05-05  73.33%     0%    0.00  0
-    Each line is one change on its own, so the gains can't be added together.
-    No spare day is listed, so an extra day has the last day's forecast.
+    {one_change_note}
+    {no_spare_note}
 
     PICKUPS
     Expected cost: 2666.67 (exactly 8000/3)
@@ -373,11 +357,7 @@ test "pickup lines add savings, a section of their own and stars" with scenarios
     B  Kitchen        2000      0%  0
 
     DECISION SHEET
-    Each morning, find the row for the scenes that are left, and shoot the one
-    under that day's weather. The chance is that of finishing, before the weather
-    is known. A star means that the shoot can no longer be finished.
-    If a day doesn't go as the sheet says, its later rows may be wrong for you.
-    List the days and scenes that are left, and run the command again.
+    {opening_with_costs}
 
     Mon 2027-05-03  chance  sun  rain
     AB              73.33%  A    B
@@ -413,8 +393,8 @@ test "a lost shoot carries on with its costliest scene" with scenarios {
     VALUE OF AN EXTRA DAY OR A LONGER PERMIT
     Change     Date            Chance    Gain  Saving  Exact gain
     Extra day  Thu 2027-05-06  48.44%  10.94%  531.36  7/64
-    Each line is one change on its own, so the gains can't be added together.
-    No spare day is listed, so an extra day has the last day's forecast.
+    {one_change_note}
+    {no_spare_note}
 
     PICKUPS
     Expected cost: 2313.13 (exactly 18505/8)
@@ -423,11 +403,7 @@ test "a lost shoot carries on with its costliest scene" with scenarios {
     B  Cliff picnic  9000  18.75%  3/16
 
     DECISION SHEET
-    Each morning, find the row for the scenes that are left, and shoot the one
-    under that day's weather. The chance is that of finishing, before the weather
-    is known. A star means that the shoot can no longer be finished.
-    If a day doesn't go as the sheet says, its later rows may be wrong for you.
-    List the days and scenes that are left, and run the command again.
+    {opening_with_costs}
 
     Mon 2027-05-03  chance  sun  rain
     AB              37.50%  B    wait
@@ -467,9 +443,9 @@ test "a scene that costs nothing still has to be shot, however costly that is" w
     Change               Date            Chance   Gain        Saving  Exact gain
     Extra day            Wed 2027-05-05  19.00%  9.00%   89999999.91  9/100
     Permit for Signpost  Tue 2027-05-04  10.00%     0%  899999999.10  0
-    Each line is one change on its own, so the gains can't be added together.
-    A longer permit is only tried on the nearest days. Another day may gain more.
-    No spare day is listed, so an extra day has the last day's forecast.
+    {one_change_note}
+    {nearest_days_note}
+    {no_spare_note}
 
     PICKUPS
     Expected cost: 899999999.10 (exactly 8999999991/10)
@@ -478,11 +454,7 @@ test "a scene that costs nothing still has to be shot, however costly that is" w
     B  Signpost          0      0%  0
 
     DECISION SHEET
-    Each morning, find the row for the scenes that are left, and shoot the one
-    under that day's weather. The chance is that of finishing, before the weather
-    is known. A star means that the shoot can no longer be finished.
-    If a day doesn't go as the sheet says, its later rows may be wrong for you.
-    List the days and scenes that are left, and run the command again.
+    {opening_with_costs}
 
     Mon 2027-05-03  chance  sun
     AB              10.00%  B
@@ -520,9 +492,9 @@ test "an impossible shoot gets a sheet, and rescuing it can cost more" with scen
     Change               Date            Chance    Gain     Saving  Exact gain
     Permit for Signpost  Mon 2027-05-03  10.00%  10.00%  -44000.00  1/10
     Extra day            Wed 2027-05-05      0%      0%       0.00  0
-    Each line is one change on its own, so the gains can't be added together.
-    A longer permit is only tried on the nearest days. Another day may gain more.
-    No spare day is listed, so an extra day has the last day's forecast.
+    {one_change_note}
+    {nearest_days_note}
+    {no_spare_note}
 
     PICKUPS
     Expected cost: 1000.00 (exactly 1000)
@@ -531,21 +503,17 @@ test "an impossible shoot gets a sheet, and rescuing it can cost more" with scen
     A  Stunt     50000      0%  0
 
     DECISION SHEET
-    Each morning, find the row for the scenes that are left, and shoot the one
-    under that day's weather. The chance is that of finishing, before the weather
-    is known. A star means that the shoot can no longer be finished.
-    If a day doesn't go as the sheet says, its later rows may be wrong for you.
-    List the days and scenes that are left, and run the command again.
+    {opening_with_costs}
 
     Mon 2027-05-03  chance  sun
     A                   0%  A*
     Ignore B: no permit left.
-    If an ignored scene is unshot, your chance is 0%, whatever your row says.
+    {missed_warning}
 
     Tue 2027-05-04  chance  sun    rain
     none                0%  wait*  wait*
     Ignore B: no permit left.
-    If an ignored scene is unshot, your chance is 0%, whatever your row says.
+    {missed_warning}
 
     """
   expect_report(input, expected)
@@ -584,8 +552,8 @@ test "with no gain to be had, changes go by their savings" with scenarios {
     Permit for Market      Tue 2027-05-04      0%    0%  300.00  0
     Extra day              Wed 2027-05-05      0%    0%  200.00  0
     Permit for Churchyard  Tue 2027-05-04      0%    0%    0.00  0
-    Each line is one change on its own, so the gains can't be added together.
-    A longer permit is only tried on the nearest days. Another day may gain more.
+    {one_change_note}
+    {nearest_days_note}
 
     PICKUPS
     Expected cost: 5500.00 (exactly 5500)
@@ -596,11 +564,7 @@ test "with no gain to be had, changes go by their savings" with scenarios {
     A  Ferry       9000  20.00%  1/5
 
     DECISION SHEET
-    Each morning, find the row for the scenes that are left, and shoot the one
-    under that day's weather. The chance is that of finishing, before the weather
-    is known. A star means that the shoot can no longer be finished.
-    If a day doesn't go as the sheet says, its later rows may be wrong for you.
-    List the days and scenes that are left, and run the command again.
+    {opening_with_costs}
 
     Mon 2027-05-03  chance  sun  rain
     ABCD                0%  B*   D*
@@ -609,7 +573,7 @@ test "with no gain to be had, changes go by their savings" with scenarios {
     A                   0%  A*   wait*
     AD                  0%  A*   D*
     Ignore BC: no permit left.
-    If an ignored scene is unshot, your chance is 0%, whatever your row says.
+    {missed_warning}
 
     """
   expect_report(input, expected)
@@ -638,9 +602,9 @@ test "a row whose scenes have all run out says none, and comes last" with scenar
     Change                   Date            Chance    Gain   Saving  Exact gain
     Permit for Harbor chase  Tue 2027-05-04  80.00%  20.00%  2000.00  1/5
     Extra day                Wed 2027-05-05  60.00%      0%     0.00  0
-    Each line is one change on its own, so the gains can't be added together.
-    A longer permit is only tried on the nearest days. Another day may gain more.
-    No spare day is listed, so an extra day has the last day's forecast.
+    {one_change_note}
+    {nearest_days_note}
+    {no_spare_note}
 
     PICKUPS
     Expected cost: 4000.00 (exactly 4000)
@@ -649,11 +613,7 @@ test "a row whose scenes have all run out says none, and comes last" with scenar
     B  Kitchen        2000      0%  0
 
     DECISION SHEET
-    Each morning, find the row for the scenes that are left, and shoot the one
-    under that day's weather. The chance is that of finishing, before the weather
-    is known. A star means that the shoot can no longer be finished.
-    If a day doesn't go as the sheet says, its later rows may be wrong for you.
-    List the days and scenes that are left, and run the command again.
+    {opening_with_costs}
 
     Mon 2027-05-03  chance  sun  rain
     AB              60.00%  A    B*
@@ -662,7 +622,7 @@ test "a row whose scenes have all run out says none, and comes last" with scenar
     B                 100%  B      B
     none                0%  wait*  wait*
     Ignore A: no permit left.
-    If an ignored scene is unshot, your chance is 0%, whatever your row says.
+    {missed_warning}
 
     """
   expect_report(input, expected)
@@ -694,9 +654,9 @@ test "rows that differ only in scenes that have run out are given once" with sce
     Permit for Storm         Wed 2027-05-05  65.00%  15.00%  300.00  3/20
     Permit for Harbor chase  Wed 2027-05-05  60.00%  10.00%  200.00  1/10
     Extra day                Thu 2027-05-06  50.00%      0%    0.00  0
-    Each line is one change on its own, so the gains can't be added together.
-    A longer permit is only tried on the nearest days. Another day may gain more.
-    No spare day is listed, so an extra day has the last day's forecast.
+    {one_change_note}
+    {nearest_days_note}
+    {no_spare_note}
 
     PICKUPS
     Expected cost: 1000.00 (exactly 1000)
@@ -706,11 +666,7 @@ test "rows that differ only in scenes that have run out are given once" with sce
     C  Kitchen       2000      0%  0
 
     DECISION SHEET
-    Each morning, find the row for the scenes that are left, and shoot the one
-    under that day's weather. The chance is that of finishing, before the weather
-    is known. A star means that the shoot can no longer be finished.
-    If a day doesn't go as the sheet says, its later rows may be wrong for you.
-    List the days and scenes that are left, and run the command again.
+    {opening_with_costs}
 
     Mon 2027-05-03  chance  sun  rain
     ABC             50.00%  A    B
@@ -723,7 +679,7 @@ test "rows that differ only in scenes that have run out are given once" with sce
     C                 100%  C      C
     none                0%  wait*  wait*
     Ignore AB: no permit left.
-    If an ignored scene is unshot, your chance is 0%, whatever your row says.
+    {missed_warning}
 
     """
   expect_report(input, expected)
@@ -754,16 +710,12 @@ test "with no pickup line, permits that end leave nothing off the sheet" with sc
     Permit for Storm         Wed 2027-05-05  65.00%  15.00%  3/20
     Permit for Harbor chase  Wed 2027-05-05  60.00%  10.00%  1/10
     Extra day                Thu 2027-05-06  50.00%      0%  0
-    Each line is one change on its own, so the gains can't be added together.
-    A longer permit is only tried on the nearest days. Another day may gain more.
-    No spare day is listed, so an extra day has the last day's forecast.
+    {one_change_note}
+    {nearest_days_note}
+    {no_spare_note}
 
     DECISION SHEET
-    Each morning, find the row for the scenes that are left, and shoot the one
-    under that day's weather. The chance is that of finishing, before the weather
-    is known. "lost" means that the shoot can no longer be finished.
-    If a day doesn't go as the sheet says, its later rows may be wrong for you.
-    List the days and scenes that are left, and run the command again.
+    {opening_without_costs}
 
     Mon 2027-05-03  chance  sun  rain
     ABC             50.00%  A    B
@@ -811,9 +763,9 @@ test "each page names the scenes that were left off its rows" with scenarios {
     Extra day                Thu 2027-05-06      0%    0%  625.00  0
     Permit for Storm         Tue 2027-05-04      0%    0%  300.00  0
     Permit for Harbor chase  Tue 2027-05-04      0%    0%  150.00  0
-    Each line is one change on its own, so the gains can't be added together.
-    A longer permit is only tried on the nearest days. Another day may gain more.
-    No spare day is listed, so an extra day has the last day's forecast.
+    {one_change_note}
+    {nearest_days_note}
+    {no_spare_note}
 
     PICKUPS
     Expected cost: 3250.00 (exactly 3250)
@@ -824,11 +776,7 @@ test "each page names the scenes that were left off its rows" with scenarios {
     D  Kitchen       2000      0%  0
 
     DECISION SHEET
-    Each morning, find the row for the scenes that are left, and shoot the one
-    under that day's weather. The chance is that of finishing, before the weather
-    is known. A star means that the shoot can no longer be finished.
-    If a day doesn't go as the sheet says, its later rows may be wrong for you.
-    List the days and scenes that are left, and run the command again.
+    {opening_with_costs}
 
     Mon 2027-05-03  chance  sun  rain
     ABCD                0%  A*   B*
@@ -836,13 +784,13 @@ test "each page names the scenes that were left off its rows" with scenarios {
     Tue 2027-05-04  chance  sun  rain
     CD                  0%  C*   D*
     Ignore AB: no permit left.
-    If an ignored scene is unshot, your chance is 0%, whatever your row says.
+    {missed_warning}
 
     Wed 2027-05-05  chance  sun  rain
     C                   0%  C*   wait*
     D                   0%  D*   D*
     Ignore AB: no permit left.
-    If an ignored scene is unshot, your chance is 0%, whatever your row says.
+    {missed_warning}
 
     """
   expect_report(input, expected)
@@ -872,8 +820,8 @@ test "a gap in a permit isn't its end, but days off and spare days don't count" 
     Extra day               Sat 2027-05-08    100%  20.00%  1600.00  1/5
     Permit for Fish market  Tue 2027-05-04  90.00%  10.00%   800.00  1/10
     Permit for Fish market  Fri 2027-05-07  90.00%  10.00%   800.00  1/10
-    Each line is one change on its own, so the gains can't be added together.
-    A longer permit is only tried on the nearest days. Another day may gain more.
+    {one_change_note}
+    {nearest_days_note}
 
     PICKUPS
     Expected cost: 1600.00 (exactly 1600)
@@ -881,11 +829,7 @@ test "a gap in a permit isn't its end, but days off and spare days don't count" 
     A  Fish market  8000  20.00%  1/5
 
     DECISION SHEET
-    Each morning, find the row for the scenes that are left, and shoot the one
-    under that day's weather. The chance is that of finishing, before the weather
-    is known. A star means that the shoot can no longer be finished.
-    If a day doesn't go as the sheet says, its later rows may be wrong for you.
-    List the days and scenes that are left, and run the command again.
+    {opening_with_costs}
 
     Mon 2027-05-03  chance  sun  rain
     A               80.00%  A    wait
@@ -899,7 +843,7 @@ test "a gap in a permit isn't its end, but days off and spare days don't count" 
     Fri 2027-05-07  chance  sun    rain
     none                0%  wait*  wait*
     Ignore A: no permit left.
-    If an ignored scene is unshot, your chance is 0%, whatever your row says.
+    {missed_warning}
 
     """
   expect_report(input, expected)
@@ -928,9 +872,9 @@ test "a scene isn't ignored if it's been shot, or only the weather rules it out"
     Change                   Date            Chance    Gain  Saving  Exact gain
     Permit for Pub argument  Tue 2027-05-04  80.00%  30.00%  600.00  3/10
     Extra day                Thu 2027-05-06  50.00%      0%    0.00  0
-    Each line is one change on its own, so the gains can't be added together.
-    A longer permit is only tried on the nearest days. Another day may gain more.
-    No spare day is listed, so an extra day has the last day's forecast.
+    {one_change_note}
+    {nearest_days_note}
+    {no_spare_note}
 
     PICKUPS
     Expected cost: 1000.00 (exactly 1000)
@@ -939,11 +883,7 @@ test "a scene isn't ignored if it's been shot, or only the weather rules it out"
     A  Pub argument  2000      0%  0
 
     DECISION SHEET
-    Each morning, find the row for the scenes that are left, and shoot the one
-    under that day's weather. The chance is that of finishing, before the weather
-    is known. A star means that the shoot can no longer be finished.
-    If a day doesn't go as the sheet says, its later rows may be wrong for you.
-    List the days and scenes that are left, and run the command again.
+    {opening_with_costs}
 
     Mon 2027-05-03  chance  sun  rain
     AB              50.00%  A    A
@@ -990,9 +930,9 @@ test "a permit that covers no shooting day has run out from the first morning" w
     Permit for Harbor chase  Tue 2027-05-04      0%    0%  1600.00  0
     Extra day                Wed 2027-05-05      0%    0%  1200.00  0
     Permit for Ferry         Tue 2027-05-04      0%    0%     0.00  0
-    Each line is one change on its own, so the gains can't be added together.
-    A longer permit is only tried on the nearest days. Another day may gain more.
-    No spare day is listed, so an extra day has the last day's forecast.
+    {one_change_note}
+    {nearest_days_note}
+    {no_spare_note}
 
     PICKUPS
     Expected cost: 7200.00 (exactly 7200)
@@ -1003,22 +943,18 @@ test "a permit that covers no shooting day has run out from the first morning" w
     B  Kitchen        2000      0%  0
 
     DECISION SHEET
-    Each morning, find the row for the scenes that are left, and shoot the one
-    under that day's weather. The chance is that of finishing, before the weather
-    is known. A star means that the shoot can no longer be finished.
-    If a day doesn't go as the sheet says, its later rows may be wrong for you.
-    List the days and scenes that are left, and run the command again.
+    {opening_with_costs}
 
     Mon 2027-05-03  chance  sun  rain
     ABC                 0%  A*   B*
     Ignore D: no permit left.
-    If an ignored scene is unshot, your chance is 0%, whatever your row says.
+    {missed_warning}
 
     Tue 2027-05-04  chance  sun  rain
     BC                  0%  B*   B*
     C                   0%  C*   C*
     Ignore AD: no permit left.
-    If an ignored scene is unshot, your chance is 0%, whatever your row says.
+    {missed_warning}
 
     """
   expect_report(input, expected)
@@ -1044,15 +980,11 @@ test "Hebrew weather is marked, so that each call stays under its own" with scen
     VALUE OF AN EXTRA DAY OR A LONGER PERMIT
     Change     Date            Chance   Gain  Exact gain
     Extra day  Wed 2027-05-05  82.22%  8.89%  4/45
-    Each line is one change on its own, so the gains can't be added together.
-    No spare day is listed, so an extra day has the last day's forecast.
+    {one_change_note}
+    {no_spare_note}
 
     DECISION SHEET
-    Each morning, find the row for the scenes that are left, and shoot the one
-    under that day's weather. The chance is that of finishing, before the weather
-    is known. "lost" means that the shoot can no longer be finished.
-    If a day doesn't go as the sheet says, its later rows may be wrong for you.
-    List the days and scenes that are left, and run the command again.
+    {opening_without_costs}
 
     Mon 2027-05-03  chance  שמש\u{200e}  גשם\u{200e}
     AB              73.33%  A    B
@@ -1088,8 +1020,8 @@ test "a Hebrew scene is marked after its whole name, so that its figures stay in
     VALUE OF AN EXTRA DAY OR A LONGER PERMIT
     Change     Date            Chance   Gain  Saving  Exact gain
     Extra day  Wed 2027-05-05  93.75%  6.25%  625.00  1/16
-    Each line is one change on its own, so the gains can't be added together.
-    No spare day is listed, so an extra day has the last day's forecast.
+    {one_change_note}
+    {no_spare_note}
 
     PICKUPS
     Expected cost: 1250.00 (exactly 1250)
@@ -1098,11 +1030,7 @@ test "a Hebrew scene is marked after its whole name, so that its figures stay in
     B  INT. מטבח 2\u{200e}   2000      0%  0
 
     DECISION SHEET
-    Each morning, find the row for the scenes that are left, and shoot the one
-    under that day's weather. The chance is that of finishing, before the weather
-    is known. A star means that the shoot can no longer be finished.
-    If a day doesn't go as the sheet says, its later rows may be wrong for you.
-    List the days and scenes that are left, and run the command again.
+    {opening_with_costs}
 
     Mon 2027-05-03  chance  sun  rain
     AB              87.50%  A    B
@@ -1140,9 +1068,9 @@ test "Arabic names are marked in a reason, beside a permit and in the table of v
     Change            Date            Chance    Gain  Exact gain
     Permit for ميناء\u{200e}  Mon 2027-05-03  75.00%  75.00%  3/4
     Extra day         Wed 2027-05-05      0%      0%  0
-    Each line is one change on its own, so the gains can't be added together.
-    A longer permit is only tried on the nearest days. Another day may gain more.
-    No spare day is listed, so an extra day has the last day's forecast.
+    {one_change_note}
+    {nearest_days_note}
+    {no_spare_note}
 
     """
   expect_report(input, expected)
@@ -1181,9 +1109,9 @@ test "a crew that lost a day is warned that the row at 100% isn't its own" with 
     Change             Date            Chance    Gain  Saving  Exact gain
     Permit for Harbor  Tue 2027-05-04  73.33%  13.33%  266.67  2/15
     Extra day          Wed 2027-05-05  60.00%      0%    0.00  0
-    Each line is one change on its own, so the gains can't be added together.
-    A longer permit is only tried on the nearest days. Another day may gain more.
-    No spare day is listed, so an extra day has the last day's forecast.
+    {one_change_note}
+    {nearest_days_note}
+    {no_spare_note}
 
     PICKUPS
     Expected cost: 800.00 (exactly 800)
@@ -1192,11 +1120,7 @@ test "a crew that lost a day is warned that the row at 100% isn't its own" with 
     B  Kitchen  2000      0%  0
 
     DECISION SHEET
-    Each morning, find the row for the scenes that are left, and shoot the one
-    under that day's weather. The chance is that of finishing, before the weather
-    is known. A star means that the shoot can no longer be finished.
-    If a day doesn't go as the sheet says, its later rows may be wrong for you.
-    List the days and scenes that are left, and run the command again.
+    {opening_with_costs}
 
     Mon 2027-05-03  chance  sun  rain
     AB              60.00%  A    B*
@@ -1205,7 +1129,7 @@ test "a crew that lost a day is warned that the row at 100% isn't its own" with 
     B                 100%  B      B
     none                0%  wait*  wait*
     Ignore A: no permit left.
-    If an ignored scene is unshot, your chance is 0%, whatever your row says.
+    {missed_warning}
 
     """
   expect_report(input, expected)
@@ -1231,16 +1155,12 @@ test "a permit that gains nothing on the nearest day isn't left to look worthles
     Change             Date            Chance  Gain  Exact gain
     Extra day          Thu 2027-05-06  10.00%    0%  0
     Permit for Harbor  Tue 2027-05-04  10.00%    0%  0
-    Each line is one change on its own, so the gains can't be added together.
-    A longer permit is only tried on the nearest days. Another day may gain more.
-    No spare day is listed, so an extra day has the last day's forecast.
+    {one_change_note}
+    {nearest_days_note}
+    {no_spare_note}
 
     DECISION SHEET
-    Each morning, find the row for the scenes that are left, and shoot the one
-    under that day's weather. The chance is that of finishing, before the weather
-    is known. "lost" means that the shoot can no longer be finished.
-    If a day doesn't go as the sheet says, its later rows may be wrong for you.
-    List the days and scenes that are left, and run the command again.
+    {opening_without_costs}
 
     Mon 2027-05-03  chance  sun  rain
     A               10.00%  A    lost
@@ -1269,15 +1189,11 @@ test "names that differ by a missing space are two scenes, and accents get no ma
     VALUE OF AN EXTRA DAY OR A LONGER PERMIT
     Change     Date            Chance    Gain  Exact gain
     Extra day  Wed 2027-05-05  87.50%  12.50%  1/8
-    Each line is one change on its own, so the gains can't be added together.
-    No spare day is listed, so an extra day has the last day's forecast.
+    {one_change_note}
+    {no_spare_note}
 
     DECISION SHEET
-    Each morning, find the row for the scenes that are left, and shoot the one
-    under that day's weather. The chance is that of finishing, before the weather
-    is known. "lost" means that the shoot can no longer be finished.
-    If a day doesn't go as the sheet says, its later rows may be wrong for you.
-    List the days and scenes that are left, and run the command again.
+    {opening_without_costs}
 
     Mon 2027-05-03  chance  güneş  yağmur
     AB              75.00%  B      A

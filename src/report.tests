@@ -5,6 +5,9 @@ import ./screen { as_displayed }
 import ./shoot_file
 import ./chance { Chance }
 import ./money { Money }
+import ./testing/wording {
+  missed_warning, nearest_days_note, no_spare_note, one_change_note, plus_note,
+}
 
 const calendar = """
   weather sun rain snow
@@ -45,9 +48,6 @@ test "a tiny chance isn't called impossible" {
   expect text.contains("Chance of finishing: <0.01% (exactly 1/100000)\n")
   expect not text.contains("IMPOSSIBLE")
 }
-
-const missed_warning = "If an ignored scene is unshot, your chance is 0%, whatever your row says."
-const plus_note = "If an ignored scene is unshot and your letters have a + row, use that one."
 
 // Reads a printed sheet as its user would, from top to bottom. The keys are a date, a row's label
 // and a heading, or a date and "ignore", "warning" or "note" for the lines below the rows.
@@ -419,20 +419,13 @@ fn permit_offers(sample: Sample) -> List<Offer> {
   offers
 }
 
-const nearest_days_note =
-  "A longer permit is only tried on the nearest days. Another day may gain more."
-
 // The table's rows, without its headings and footnotes.
 fn value_rows(sample: Sample, seed: u64) -> List<Text> {
   text = render(shoot_file.parse(sample.file(seed)))
   lines = read_section(text, "VALUE OF AN EXTRA DAY OR A LONGER PERMIT")
-  var footnotes: List<Text> = [
-    "Each line is one change on its own, so the gains can't be added together.",
-  ]
+  var footnotes: List<Text> = [one_change_note]
   if not permit_offers(sample).is_empty() { footnotes.push(nearest_days_note) }
-  if sample.spare_days.is_empty() {
-    footnotes.push("No spare day is listed, so an extra day has the last day's forecast.")
-  }
+  if sample.spare_days.is_empty() { footnotes.push(no_spare_note) }
 
   expect lines.last_items(footnotes.size) == footnotes
   copy lines[1..lines.size - footnotes.size]

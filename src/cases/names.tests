@@ -157,3 +157,37 @@ test "names that differ by a missing space are two scenes, and accents get no ma
     """
   expect_report(input, expected)
 }
+
+test "wide names stay in line, beside chances that are nearly 0% and 100%" with scenarios {
+  input = """
+    weather 晴れ 雨
+    day 2027-05-03 晴れ 99.999% 雨 0.001%
+    day 2027-05-04 晴れ 0.001% 雨 99.999%
+    scene 港の追跡 | 晴れ
+    """
+  expected = """
+    1 scene in 2 days, Mon 2027-05-03 to Tue 2027-05-04
+    Chance of finishing: >99.99% (exactly 9999900001/10000000000)
+
+    SCENES
+       Scene     Weather  Permit
+    A  港の追跡  晴れ     not needed
+
+    VALUE OF AN EXTRA DAY OR A LONGER PERMIT
+    Change     Date             Chance    Gain  Exact gain
+    Extra day  Wed 2027-05-05  >99.99%  <0.01%  99999/1000000000000000
+    {one_change_note}
+    {no_spare_note}
+
+    DECISION SHEET
+    {opening_without_costs}
+
+    Mon 2027-05-03   chance  晴れ  雨
+    A               >99.99%  A     wait
+
+    Tue 2027-05-04  chance  晴れ  雨
+    A               <0.01%  A     lost
+
+    """
+  expect_report(input, expected)
+}

@@ -259,3 +259,56 @@ test "with no gain to be had, changes go by their savings" with scenarios {
     """
   expect_report(input, expected)
 }
+
+test "a saving that's just below zero keeps its sign" with scenarios {
+  input = """
+    weather sun rain
+    day 2027-05-03 sun 100%
+    day 2027-05-04 sun 99.8% rain 0.2%
+    scene Stunt | sun
+    scene Signpost | sun | 2027-05-01
+    pickup 2 | Stunt
+    pickup 0
+    """
+  expected = """
+    2 scenes in 2 days, Mon 2027-05-03 to Tue 2027-05-04
+    Chance of finishing: 0% (exactly 0)
+
+    THIS SHOOT IS IMPOSSIBLE
+    The permit for Signpost covers no shooting day.
+
+    SCENES
+       Scene     Weather  Permit
+    A  Stunt     sun      not needed
+    B  Signpost  sun      2027-05-01
+
+    VALUE OF AN EXTRA DAY OR A LONGER PERMIT
+    Change               Date            Chance    Gain  Saving  Exact gain
+    Permit for Signpost  Mon 2027-05-03  99.80%  99.80%   -0.00  499/500
+    Extra day            Wed 2027-05-05      0%      0%    0.00  0
+    {one_change_note}
+    {nearest_days_note}
+    {no_spare_note}
+
+    PICKUPS
+    Expected cost: 0.00 (exactly 0)
+       Scene     Cost  Unshot  Exactly
+    B  Signpost     0    100%  1
+    A  Stunt        2      0%  0
+
+    DECISION SHEET
+    {opening_with_costs}
+
+    Mon 2027-05-03  chance  sun
+    A                   0%  A*
+    Ignore B: no permit left.
+    {missed_warning}
+
+    Tue 2027-05-04  chance  sun    rain
+    none                0%  wait*  wait*
+    Ignore B: no permit left.
+    {missed_warning}
+
+    """
+  expect_report(input, expected)
+}

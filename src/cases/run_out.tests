@@ -3,7 +3,7 @@ import server/scenarios
 import ../main { expect_report }
 import ../testing/wording {
   missed_warning, nearest_days_note, no_spare_note, one_change_note, opening_with_costs,
-  opening_without_costs,
+  opening_without_costs, plus_note,
 }
 
 test "a row whose scenes have all run out says none, and comes last" with scenarios {
@@ -429,6 +429,69 @@ test "a permit that covers no shooting day has run out from the first morning" w
     BC                  0%  B*   B*
     C                   0%  C*   C*
     Ignore AD: no permit left.
+    {missed_warning}
+
+    """
+  expect_report(input, expected)
+}
+
+test "a crew that missed a scene gets a + row if one that can finish has its letters"
+    with scenarios {
+  input = """
+    weather sun rain
+    day 2027-05-03 sun 50% rain 50%
+    day 2027-05-04 sun 100%
+    day 2027-05-05 sun 20% rain 80%
+    scene Ferry | sun | 2027-05-03
+    scene Signpost | sun | 2027-05-04
+    scene Stunt | sun
+    pickup 0500
+    pickup 30000 | Stunt
+    """
+  expected = """
+    3 scenes in 3 days, Mon 2027-05-03 to Wed 2027-05-05
+    Chance of finishing: 10.00% (exactly 1/10)
+
+    SCENES
+       Scene     Weather  Permit
+    A  Ferry     sun      2027-05-03
+    B  Signpost  sun      2027-05-04
+    C  Stunt     sun      not needed
+
+    VALUE OF AN EXTRA DAY OR A LONGER PERMIT
+    Change               Date            Chance   Gain    Saving  Exact gain
+    Extra day            Thu 2027-05-06  18.00%  8.00%   2400.00  2/25
+    Permit for Signpost  Wed 2027-05-05  10.00%     0%  11850.00  0
+    Permit for Ferry     Tue 2027-05-04  10.00%     0%      0.00  0
+    Permit for Signpost  Mon 2027-05-03  10.00%     0%      0.00  0
+    {one_change_note}
+    {nearest_days_note}
+    {no_spare_note}
+
+    PICKUPS
+    Expected cost: 12500.00 (exactly 12500)
+       Scene      Cost  Unshot  Exactly
+    A  Ferry       500  50.00%  1/2
+    B  Signpost    500  50.00%  1/2
+    C  Stunt     30000  40.00%  2/5
+
+    DECISION SHEET
+    {opening_with_costs}
+
+    Mon 2027-05-03  chance  sun  rain
+    ABC             10.00%  A    wait*
+
+    Tue 2027-05-04  chance  sun
+    BC              20.00%  B
+    BC+                 0%  C*
+    Ignore A: no permit left.
+    {missed_warning}
+    {plus_note}
+
+    Wed 2027-05-05  chance  sun    rain
+    C               20.00%  C      wait*
+    none                0%  wait*  wait*
+    Ignore AB: no permit left.
     {missed_warning}
 
     """

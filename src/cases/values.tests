@@ -238,3 +238,36 @@ test "a permit that gains nothing on the nearest day isn't left to look worthles
     """
   expect_report(input, expected)
 }
+
+test "a longer permit can rescue scenes that depend on the same day" with scenarios {
+  input = """
+    weather sun rain
+    day 2027-05-03 sun 50% rain 50%
+    day 2027-05-04 sun 25% rain 75%
+    scene Pub | any | 2027-05-03
+    scene Market | sun | 2027-05-03
+    """
+  expected = """
+    2 scenes in 2 days, Mon 2027-05-03 to Tue 2027-05-04
+    Chance of finishing: 0% (exactly 0)
+
+    THIS SHOOT IS IMPOSSIBLE
+    Too many scenes depend on the same days.
+
+    SCENES
+       Scene   Weather  Permit
+    A  Pub     any      2027-05-03
+    B  Market  sun      2027-05-03
+
+    VALUE OF AN EXTRA DAY OR A LONGER PERMIT
+    Change             Date            Chance    Gain  Exact gain
+    Permit for Pub     Tue 2027-05-04  50.00%  50.00%  1/2
+    Permit for Market  Tue 2027-05-04  25.00%  25.00%  1/4
+    Extra day          Wed 2027-05-05      0%      0%  0
+    {one_change_note}
+    {nearest_days_note}
+    {no_spare_note}
+
+    """
+  expect_report(input, expected)
+}

@@ -1,4 +1,4 @@
-import ./samples { Sample, SampleDay, date_number }
+import ./testing/samples { Sample, SampleDay, date_number }
 import ./shoot_file
 
 // Friday, Saturday and Monday.
@@ -49,11 +49,6 @@ test "no day is offered after the calendar's last" {
   expect gains("scene Beach | sun\nday 9999-12-31 rain 100%").is_empty()
 }
 
-fn permit_also(edit sample: Sample, scene: Int, date: Date) {
-  edit spans = sample.scenes[scene].permit else panic("the scene has a permit")
-  spans.push((date_number(date), date_number(date)))
-}
-
 fn day_after(day: SampleDay) -> SampleDay { SampleDay { ..day, date: day.date + 1 } }
 
 test "each valuation matches an exhaustive search of the changed shoot" (seed: u64) {
@@ -65,9 +60,9 @@ test "each valuation matches an exhaustive search of the changed shoot" (seed: u
         spare = sample.spare_days.first_where(listed => listed.date == date_number(day.date))
         changed.days.push(spare else day_after(sample.days[sample.days.size - 1]))
         changed.days.sort_by(listed => listed.date)
-        for scene in carried { permit_also(edit changed, scene, day.date) }
+        for scene in carried { changed.permit_also(scene, date_number(day.date)) }
       }
-      :longer_permit(scene, date) => permit_also(edit changed, scene, date)
+      :longer_permit(scene, date) => changed.permit_also(scene, date_number(date))
     }
 
     expect valuation.chance == changed.best_chance()

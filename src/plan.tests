@@ -1,4 +1,4 @@
-import ./samples { Sample, SampleDay, SampleScene }
+import ./testing/samples { Sample, SampleDay, SampleScene }
 import ./shoot { Cost }
 
 const sun = 0
@@ -6,7 +6,7 @@ const rain = 2
 const indoor = SampleScene { suits: [0, 1, 2], permit: none }
 const outdoor = SampleScene { suits: [sun], permit: none }
 
-// Plans for days from 1 May on, each as likely to be sunny as wet.
+// Plans for the days numbered from 1 on, each as likely to be sunny as wet.
 fn plan_for(day_count: Size, scenes: List<SampleScene>, costs: List<Cost> = []) -> Plan {
   days = List.filled_by(day_count, day => SampleDay { date: day + 1, faces: [3, 0, 3] })
   Plan(Sample { days, scenes, costs }.shoot()).priced()
@@ -74,8 +74,7 @@ test "the expected cost stays exact when the weights outgrow 64 bits" {
 test "a shoot with no costs isn't priced" { expect not plan_for(2, [indoor, outdoor]).is_priced() }
 
 test "the expected cost is the one that an exhaustive search finds" (seed: u64) {
-  sample = each(Sample(seed), Sample.long(seed)).with_costs(seed)
-  if sample.scenes.is_empty() { return }
+  sample = each(Sample.short(seed), Sample.long(seed)).with_costs(seed)
   plan = Plan(sample.shoot()).priced()
   expect plan.chance() == sample.best_chance()
   expect plan.expected_cost() == sample.expected_cost()

@@ -1,7 +1,9 @@
 import big { Integer, Nat }
 import random
-import ./samples { CostSearch, Sample, SampleDay, SampleScene, calendar_date, weather_names }
-import ./screen { as_displayed }
+import ./testing/samples {
+  CostSearch, Sample, SampleDay, SampleScene, calendar_date, dated, weather_names,
+}
+import ./testing/screen { as_displayed }
 import ./shoot_file
 import ./chance { Chance }
 import ./money { Money }
@@ -108,8 +110,7 @@ fn Walk.follow(edit self, sample: Sample, day: Int, left: Str) -> Int {
 }
 
 test "following the printed sheet is legal, and finishes with the best chance" (seed: u64) {
-  sample = each(Sample(seed), Sample.long(seed))
-  if sample.scenes.is_empty() { return }  // The command refuses a shoot with no scenes.
+  sample = each(Sample.short(seed), Sample.long(seed))
   best = sample.best_chance()
   text = render(shoot_file.parse(sample.file(seed)))
   expect text.lines()[1] == "Chance of finishing: {best.percent()} (exactly {best.fraction()})"
@@ -179,8 +180,7 @@ fn fill_cell(edit cells: Map<Text, Text>, key: Str, cell: Str) {
 }
 
 test "with costs, the sheet has the search's calls and stars, and no other rows" (seed: u64) {
-  sample = each(Sample(seed), Sample.long(seed)).with_costs(seed)
-  if sample.scenes.is_empty() { return }
+  sample = each(Sample.short(seed), Sample.long(seed)).with_costs(seed)
   printed = read_sheet(render(shoot_file.parse(sample.file(seed))))
   expect printed.into_list() == expected_sheet(sample).into_list()
 }
@@ -269,8 +269,7 @@ fn every_mix(scene_count: Int) -> List<List<Int>> {
 
 // A crew that has departed from the sheet could have any scenes left, on any morning.
 test "whatever a crew has left, the sheet never tells it a better chance than it has" (seed: u64) {
-  sample = each(Sample(seed), Sample.long(seed))
-  if sample.scenes.is_empty() { return }
+  sample = each(Sample.short(seed), Sample.long(seed))
   var search = CostSearch { sample: sample.with_costs(seed) }
   text = render(each(sample.shoot(), search.sample.shoot()))
   cells = read_sheet(text)
@@ -312,8 +311,7 @@ fn endings(sample: Sample, cells: Map<Text, Text>) -> Map<Text, Int> {
 }
 
 test "the pickups are just those of a crew that follows the printed sheet" (seed: u64) {
-  sample = each(Sample(seed), Sample.long(seed)).with_costs(seed)
-  if sample.scenes.is_empty() { return }
+  sample = each(Sample.short(seed), Sample.long(seed)).with_costs(seed)
   text = render(shoot_file.parse(sample.file(seed)))
   var finished = 0, unshot = List.filled(sample.scenes.size, 0), total: i128 = 0
   for left, rolls in endings(sample, read_sheet(text)) {
@@ -341,27 +339,13 @@ test "the pickups are just those of a crew that follows the printed sheet" (seed
   expect sample.chance_of_rolls(0, finished) == sample.best_chance()
 }
 
-fn dated(number: Int) -> Text {
-  weekdays = ["Tue", "Wed", "Thu", "Fri", "Sat", "Sun", "Mon"]
-  "{weekdays[number % 7]} {calendar_date(number)}"
-}
-
 // A line that the table of values should have, and the shoot after that change.
 data Offer { label: Text, date: Int, changed: Sample }
 
-// Walks along the calendar, to the first shooting day before or after a date.
+// The nearest shooting day before a date if the step is -1, or after it if the step is 1.
 fn nearest_day(sample: Sample, date: Int, step: Int) -> Int? {
-  for distance in 1..=60 {
-    if sample.days.any(day => day.date == date + distance * step) { return date + distance * step }
-  }
-
-  none
-}
-
-fn with_permit(take sample: Sample, scene: Int, date: Int) -> Sample {
-  edit spans = sample.scenes[scene].permit else panic("the scene has a permit")
-  spans.push((date, date))
-  sample
+  distances = sample.days.map(day => (day.date - date) * step).filter(distance => distance > 0)
+  distances.min().map(distance => date + distance * step)
 }
 
 // True if the scene's permit covers the nearest shooting day on this side, but not the date.
@@ -383,7 +367,7 @@ fn extra_day_offers(sample: Sample) -> List<Offer> {
       for id in 0..sample.scenes.size {
         if not steps.any(step => stops_short(sample, id, date, step)) { continue }
         carried += alphabet[id..id + 1]
-        changed = with_permit(changed, id, date)
+        changed.permit_also(id, date)
       }
 
       if carried.is_empty() and not steps.is_empty() { continue }
@@ -411,7 +395,8 @@ fn permit_offers(sample: Sample) -> List<Offer> {
       })
 
       if scene.is_permitted(date) or not is_beside { continue }
-      changed = with_permit(sample, id, date)
+      var changed = copy sample
+      changed.permit_also(id, date)
       offers.push(Offer { label: "Permit for Scene {id}", date, changed })
     }
   }
@@ -458,20 +443,17 @@ fn expected_rows(sample: Sample) -> List<Text> {
 }
 
 test "the report values every extension and no other, largest gain first" (seed: u64) {
-  sample = each(Sample(seed), Sample.long(seed))
-  if sample.scenes.is_empty() { return }
+  sample = each(Sample.short(seed), Sample.long(seed))
   expect value_rows(sample, seed) == expected_rows(sample)
 }
 
 test "with costs, each line has its saving, and equal gains go by saving" (seed: u64) {
-  sample = each(Sample(seed), Sample.long(seed)).with_costs(seed)
-  if sample.scenes.is_empty() { return }
+  sample = each(Sample.short(seed), Sample.long(seed)).with_costs(seed)
   expect value_rows(sample, seed) == expected_rows(sample)
 }
 
 test "if some day for a permit wasn't tried, the table says so" (seed: u64) {
-  sample = each(Sample(seed), Sample.long(seed))
-  if sample.scenes.is_empty() { return }
+  sample = each(Sample.short(seed), Sample.long(seed))
   lines = read_section(render(sample.shoot()), "VALUE OF AN EXTRA DAY OR A LONGER PERMIT")
   for id, scene in sample.scenes {
     for day in sample.days.filter(day => not scene.is_permitted(day.date)) {
@@ -545,8 +527,7 @@ test "a spare day that would rescue a rained-out scene never looks worthless" {
 }
 
 test "the report gives the shoot's dates, and the scene that each letter stands for" (seed: u64) {
-  sample = Sample(seed)
-  if sample.scenes.is_empty() { return }
+  sample = Sample.short(seed)
   text = render(shoot_file.parse(sample.file(seed)))
   dates = sample.days.map(day => dated(day.date))
   expect text.lines()[0].ends_with(", {dates[0]} to {dates[dates.size - 1]}")
@@ -562,16 +543,16 @@ test "the report gives the shoot's dates, and the scene that each letter stands 
 test "many generated shoots have several permits to lengthen, or one to carry into a gap" {
   var several = 0, carried_into_gap = 0
   for seed in 0..100 {
-    sample = Sample(u64(seed))
-    last = sample.days.last() else continue
+    sample = Sample.short(u64(seed))
+    last = sample.days[sample.days.size - 1]
     if Set.of(permit_offers(sample).map(offer => offer.label)).size > 1 { several += 1 }
     if extra_day_offers(sample).any(offer => offer.label.has(',') and offer.date < last.date) {
       carried_into_gap += 1
     }
   }
 
-  expect several >= 25
-  expect carried_into_gap >= 5
+  expect several >= 32
+  expect carried_into_gap >= 7
 }
 
 // Right-to-left letters and digits, then others that are wide, joined or have no direction.
@@ -605,8 +586,7 @@ fn stand_in(edit names: Map<Text, Text>, name: Str) -> Text {
 }
 
 test "on a screen, names in any script move nothing else in the report" (seed: u64) {
-  sample = each(Sample(seed), Sample(seed).with_costs(seed))
-  if sample.scenes.is_empty() { return }
+  sample = each(Sample.short(seed), Sample.short(seed).with_costs(seed))
   var rng = random.new(seed), names = Map<Text, Text>()
   var named = sample.shoot(), plain = sample.shoot()
   for kind in 0..weather_names.size {

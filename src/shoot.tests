@@ -1,6 +1,5 @@
 import ./shoot_file
-
-fn may(day: Int) -> Date { Date.of(2027, 5, day) else panic("May has that day") }
+import ./testing/samples { may }
 
 test "a permit covers both ends of each span, and nothing between spans" {
   permit: List<Span> = [Span { first: may(8), last: may(8) }, Span { first: may(3), last: may(5) }]

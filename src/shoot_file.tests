@@ -1,4 +1,4 @@
-import ./samples { Sample, may }
+import ./testing/samples { Sample, may }
 
 const valid = """
   # Days may come in any order.

@@ -2,9 +2,9 @@
 import big { Integer, Nat }
 import random
 import time { Date }
-import ./chance { Chance }
-import ./money { Money }
-import ./shoot { Cost, Day, Scene, Shoot, Span, Weather }
+import ../chance { Chance }
+import ../money { Money }
+import ../shoot { Cost, Day, Scene, Shoot, Span, Weather }
 
 pub const weather_names: List<Text> = ["sun", "cloud", "rain"]
 
@@ -31,15 +31,26 @@ pub fn calendar_date(number: Int) -> Date {
 
 pub fn date_number(date: Date) -> Int { date.day_number() - date_zero.day_number() }
 
-// Draws up to four scenes and five days.
-pub fn Sample.new(seed: u64) -> Sample {
+// A date as the report prints it. The list starts on Tuesday because `date_zero` is one.
+pub fn dated(number: Int) -> Text {
+  weekdays = ["Tue", "Wed", "Thu", "Fri", "Sat", "Sun", "Mon"]
+  "{weekdays[number % 7]} {calendar_date(number)}"
+}
+
+// Draws up to four scenes and five days. There may be no scenes, which the command refuses.
+pub fn Sample.new(seed: u64) -> Sample { draw_short_sample(seed, 0) }
+
+// The same with at least one scene, for tests that need a report.
+pub fn Sample.short(seed: u64) -> Sample { draw_short_sample(seed, 1) }
+
+fn draw_short_sample(seed: u64, fewest_scenes: Int) -> Sample {
   var rng = random.new(seed)
-  scene_count = rng.below(5)
+  scene_count = fewest_scenes + rng.below(5 - fewest_scenes)
   day_count = min(scene_count + rng.below(4), 5)
   draw_sample(edit rng, scene_count, day_count)
 }
 
-// Draws up to six scenes, and 8 to 17 days. With more, the rolls wouldn't fit in an Int.
+// Draws one to six scenes, and 8 to 17 days. With more, the rolls wouldn't fit in an Int.
 pub fn Sample.long(seed: u64) -> Sample {
   var rng = random.new(seed)
   scene_count = 1 + rng.below(6)
@@ -179,6 +190,11 @@ fn range_text(first: Int, last: Int) -> Text {
 pub fn SampleScene.is_permitted(self, date: Int) -> Bool {
   spans = @permit else return true
   spans.any(((first, last)) => first <= date <= last)
+}
+
+pub fn Sample.permit_also(edit self, scene: Int, date: Int) {
+  edit spans = @scenes[scene].permit else panic("the scene has a permit")
+  spans.push((date, date))
 }
 
 pub fn Sample.allows(self, scene: Int, day: Int, weather: Weather) -> Bool {

@@ -1,15 +1,14 @@
 import big { Integer, Nat }
 import random
+import ./shoot_file
+import ./testing/reader { find_row, read_section, read_sheet }
 import ./testing/samples {
   CostSearch, Sample, SampleDay, SampleScene, calendar_date, dated, weather_names,
 }
 import ./testing/screen { as_displayed }
-import ./shoot_file
-import ./chance { Chance }
-import ./money { Money }
-import ./testing/wording {
-  missed_warning, nearest_days_note, no_spare_note, one_change_note, plus_note,
-}
+import ./testing/sheet_model { expected_sheet }
+import ./testing/value_model { expected_footnotes, expected_rows, extra_day_offers, permit_offers }
+import ./testing/wording { letter_of, missed_warning, nearest_days_note, plus_note, spell }
 
 const calendar = """
   weather sun rain snow
@@ -17,7 +16,7 @@ const calendar = """
   day 2027-05-04 sun 50% rain 50%
   """
 
-const alphabet = "ABCDEFGHIJKLMNOPQRST"
+const values_heading = "VALUE OF AN EXTRA DAY OR A LONGER PERMIT"
 
 fn render(shoot: Shoot) -> Text {
   plan = Plan(shoot)
@@ -49,35 +48,6 @@ test "a tiny chance isn't called impossible" {
   text = report_on("day 2027-05-05 sun 99.999% snow 0.001%\nscene Sled | snow")
   expect text.contains("Chance of finishing: <0.01% (exactly 1/100000)\n")
   expect not text.contains("IMPOSSIBLE")
-}
-
-// Reads a printed sheet as its user would, from top to bottom. The keys are a date, a row's label
-// and a heading, or a date and "ignore", "warning" or "note" for the lines below the rows.
-fn read_sheet(text: Str) -> Map<Text, Text> {
-  var cells = Map<Text, Text>()
-  (_, some(whole_sheet)) = text.cut_text("DECISION SHEET\n") else return cells
-  for block in whole_sheet.split_text("\n\n").list()[1..] {
-    lines = block.lines()
-    headings = lines[0].words().list()
-    date = headings[1]
-    for line in lines[1..] {
-      if line.strip_prefix("Ignore ") is some(rest) {
-        cells["{date} ignore"] = rest.trim_suffix(": no permit left.")
-      } else if line == missed_warning {
-        cells["{date} warning"] = line
-      } else if line == plus_note {
-        cells["{date} note"] = line
-      } else {
-        row = line.words().list()
-        expect not cells.has("{date} {row[0]} chance")
-        for column in 1..row.size {
-          cells["{date} {row[0]} {headings[column + 1]}"] = row[column]
-        }
-      }
-    }
-  }
-
-  cells
 }
 
 // The cells that haven't been looked up yet, and the rolls that finish from each row that has.
@@ -116,67 +86,9 @@ test "following the printed sheet is legal, and finishes with the best chance" (
   expect text.lines()[1] == "Chance of finishing: {best.percent()} (exactly {best.fraction()})"
   expect text.contains("IMPOSSIBLE") == best.is_zero()
   var walk = Walk { unread: read_sheet(text) }
-  rolls = if best.is_zero() { 0 } else { walk.follow(sample, 0, alphabet[..sample.scenes.size]) }
+  rolls = if best.is_zero() { 0 } else { walk.follow(sample, 0, spell(sample.all_scenes())) }
   expect sample.chance_of_rolls(0, rolls) == best
   expect walk.unread.is_empty()  // The sheet has nothing that a crew couldn't reach.
-}
-
-fn spell(scenes: [Int]) -> Text { scenes.map(id => alphabet[id..id + 1]).join("") }
-
-// The label for these scenes, on a page that covers these mornings. It gets a + only if another
-// crew has missed nothing, shows the same letters and has a different chance.
-fn expected_label(
-  edit search: CostSearch,
-  day: Int,
-  left: List<Int>,
-  mornings: [List<Int>],
-) -> Text {
-  shown = left.filter(id => not search.sample.has_run_out(id, search.sample.days[day].date))
-  if shown.is_empty() { return "none" }
-  clashes =
-    mornings.has(shown) and search.prospect(day, shown).rolls != search.prospect(day, left).rolls
-  if clashes { "{spell(shown)}+" } else { spell(shown) }
-}
-
-// The cells for a sample that has costs, in order, on each morning that the search's choices can
-// lead to.
-fn expected_sheet(sample: Sample) -> Map<Text, Text> {
-  var search = CostSearch { sample }, cells = Map<Text, Text>()
-  var mornings: List<List<Int>> = [List.filled_by(sample.scenes.size, id => id)]
-  for day, forecast in sample.days {
-    date = calendar_date(forecast.date)
-    today = replace(edit mornings, []).filter(left => not left.is_empty())
-    labeled = today.map(left => (expected_label(edit search, day, left, today), left))
-
-    // As text, + sorts before the capitals, and "none" after them.
-    for (label, left) in labeled.sorted() {
-      chance = sample.chance_of_rolls(day, search.prospect(day, left).rolls)
-      fill_cell(edit cells, "{date} {label} chance", chance.percent())
-      for weather, faces in forecast.faces {
-        if faces == 0 { continue }
-        (choice, later) = search.choose(day, weather, left)
-        call = if choice is some(id) { alphabet[id..id + 1] } else { "wait" }
-        star = if later.rolls == 0 { "*" } else { "" }
-        fill_cell(edit cells, "{date} {label} {weather_names[weather]}", "{call}{star}")
-        mornings.push_unique(left.filter(id => id != choice))
-      }
-    }
-
-    missed = today.flat_map(left => left.filter(id => sample.has_run_out(id, forecast.date)))
-    if not missed.is_empty() {
-      cells["{date} ignore"] = spell(Set.of(missed).keys().sorted())
-      cells["{date} warning"] = missed_warning
-    }
-
-    if labeled.any(((label, _)) => label.has('+')) { cells["{date} note"] = plus_note }
-  }
-
-  cells
-}
-
-// Mornings that share a row have to agree on each of its cells.
-fn fill_cell(edit cells: Map<Text, Text>, key: Str, cell: Str) {
-  expect cells.get_or_insert(key, cell) == cell
 }
 
 test "with costs, the sheet has the search's calls and stars, and no other rows" (seed: u64) {
@@ -246,21 +158,6 @@ test "a year's wait for sun has a call for every morning" {
   }
 }
 
-// The lines under a heading, with one space between words.
-fn read_section(text: Str, heading: Str) -> List<Text> {
-  (_, some(below)) = text.cut_text("\n{heading}\n") else panic("the report has no {heading}")
-  below.cut_text("\n\n").0.lines().map(line => line.words().list().join(" "))
-}
-
-// Finds a crew's row by doing just what the lines below the page's rows say.
-fn find_row(cells: Map<Text, Text>, date: Date, left: Str) -> Text {
-  var shown: Text = left
-  for scene in (cells.get("{date} ignore") else "").chars { shown = shown.replace("{scene}", "") }
-  if shown.is_empty() { return "{date} none" }
-  row = "{date} {shown}"
-  if shown != left and cells.has("{row}+ chance") { "{row}+" } else { row }
-}
-
 fn every_mix(scene_count: Int) -> List<List<Int>> {
   var mixes: List<List<Int>> = [[]]
   for id in 0..scene_count { mixes.append(mixes.map(mix => mix + [id])) }
@@ -279,7 +176,7 @@ test "whatever a crew has left, the sheet never tells it a better chance than it
     for left in every_mix(sample.scenes.size).filter(mix => not mix.is_empty()) {
       in_row = cells.get("{find_row(cells, date, spell(left))} chance") else continue
       chance = sample.chance_of_rolls(day, search.prospect(day, left).rolls)
-      if left.any(id => ignored.has(alphabet[id])) {
+      if left.any(id => ignored.contains(letter_of(id))) {
         expect cells.has("{date} warning") and chance.is_zero()
       } else if in_row != chance.percent() {
         // The row is that of a crew with the same letters, which has missed a scene.
@@ -293,7 +190,7 @@ test "whatever a crew has left, the sheet never tells it a better chance than it
 // dice end with each list of scenes unshot.
 fn endings(sample: Sample, cells: Map<Text, Text>) -> Map<Text, Int> {
   var rolls_by_left = Map<Text, Int>()
-  rolls_by_left[alphabet[..sample.scenes.size]] = 1
+  rolls_by_left[spell(sample.all_scenes())] = 1
   for day, forecast in sample.days {
     for left, rolls in replace(edit rolls_by_left, Map()) {
       for weather, faces in forecast.faces {
@@ -327,11 +224,9 @@ test "the pickups are just those of a crew that follows the printed sheet" (seed
     "Expected cost: {cost.rounded()} (exactly {cost.fraction()})",
     "Scene Cost Unshot Exactly",
   ]
-  for id in List
-      .filled_by(unshot.size, scene => scene)
-      .sorted_by(scene => (-unshot[scene], scene)) {
+  for id in sample.all_scenes().sorted_by(scene => (-unshot[scene], scene)) {
     chance = sample.chance_of_rolls(0, unshot[id])
-    label = "{alphabet[id..id + 1]} Scene {id}"
+    label = "{letter_of(id)} Scene {id}"
     lines.push("{label} {sample.costs[id]} {chance.percent()} {chance.fraction()}")
   }
 
@@ -339,122 +234,24 @@ test "the pickups are just those of a crew that follows the printed sheet" (seed
   expect sample.chance_of_rolls(0, finished) == sample.best_chance()
 }
 
-// A line that the table of values should have, and the shoot after that change.
-data Offer { label: Text, date: Int, changed: Sample }
-
-// The nearest shooting day before a date if the step is -1, or after it if the step is 1.
-fn nearest_day(sample: Sample, date: Int, step: Int) -> Int? {
-  distances = sample.days.map(day => (day.date - date) * step).filter(distance => distance > 0)
-  distances.min().map(distance => date + distance * step)
-}
-
-// True if the scene's permit covers the nearest shooting day on this side, but not the date.
-fn stops_short(sample: Sample, scene: Int, date: Int, step: Int) -> Bool {
-  nearest = nearest_day(sample, date, step) else return false
-  sample.scenes[scene].is_permitted(nearest) and not sample.scenes[scene].is_permitted(date)
-}
-
-fn extra_day_offers(sample: Sample) -> List<Offer> {
-  last = sample.days[sample.days.size - 1]
-  var offers = List<Offer>(), extras = copy sample.spare_days
-  if extras.is_empty() { extras.push(SampleDay { ..last, date: last.date + 1 }) }
-  sides: List<List<Int>> = [[], [-1], [1], [-1, 1]]
-  for extra in extras {
-    date = extra.date
-    for steps in sides {
-      var changed = Sample { ..sample, days: (sample.days + [extra]).sorted_by(day => day.date) }
-      var carried = ""
-      for id in 0..sample.scenes.size {
-        if not steps.any(step => stops_short(sample, id, date, step)) { continue }
-        carried += alphabet[id..id + 1]
-        changed.permit_also(id, date)
-      }
-
-      if carried.is_empty() and not steps.is_empty() { continue }
-      label: Text = if steps.is_empty() {
-        "Extra day"
-      } else {
-        "Extra day, with permit for {carried}"
-      }
-
-      if offers.any(offer => offer.date == date and offer.label == label) { continue }
-      offers.push(Offer { label, date, changed })
-    }
-  }
-
-  offers
-}
-
-fn permit_offers(sample: Sample) -> List<Offer> {
-  var offers = List<Offer>()
-  for id, scene in sample.scenes {
-    spans = scene.permit else continue
-    for date in sample.days.map(day => day.date) {
-      is_beside = spans.any(((first, last)) => {
-        nearest_day(sample, first, -1) == date or nearest_day(sample, last, 1) == date
-      })
-
-      if scene.is_permitted(date) or not is_beside { continue }
-      var changed = copy sample
-      changed.permit_also(id, date)
-      offers.push(Offer { label: "Permit for Scene {id}", date, changed })
-    }
-  }
-
-  offers
-}
-
-// The table's rows, without its headings and footnotes.
-fn value_rows(sample: Sample, seed: u64) -> List<Text> {
-  text = render(shoot_file.parse(sample.file(seed)))
-  lines = read_section(text, "VALUE OF AN EXTRA DAY OR A LONGER PERMIT")
-  var footnotes: List<Text> = [one_change_note]
-  if not permit_offers(sample).is_empty() { footnotes.push(nearest_days_note) }
-  if sample.spare_days.is_empty() { footnotes.push(no_spare_note) }
-
-  expect lines.last_items(footnotes.size) == footnotes
-  copy lines[1..lines.size - footnotes.size]
-}
-
-data ValueRow { text: Text, gain: Chance, saving: Money? }
-
-fn expected_rows(sample: Sample) -> List<Text> {
-  best = sample.best_chance()
-  var rows = (extra_day_offers(sample) + permit_offers(sample)).map(offer => {
-    chance = offer.changed.best_chance()
-    gain = chance.minus(best) else panic("an extension never does harm")
-    var text = "{offer.label} {dated(offer.date)} {chance.percent()} {gain.percent()}"
-    var saving: Money? = none
-    if not sample.costs.is_empty() {
-      amount = sample.expected_cost().minus(offer.changed.expected_cost())
-      text += " {amount.rounded()}"
-      saving = amount
-    }
-
-    ValueRow { text: "{text} {gain.fraction()}", gain, saving }
-  })
-
-  // Sorts are stable, so equal gains go by saving, and then in the order of the offers.
-  rows.sort_with(
-    (a, b) => a.saving is some(own) and b.saving is some(other) and own.is_above(other)
-  )
-  rows.sort_with((a, b) => a.gain.is_above(b.gain))
-  rows.map(row => row.text)
+fn expect_model_values(sample: Sample, seed: u64) {
+  lines = read_section(render(shoot_file.parse(sample.file(seed))), values_heading)
+  expect lines[1..] == expected_rows(sample) + expected_footnotes(sample)
 }
 
 test "the report values every extension and no other, largest gain first" (seed: u64) {
   sample = each(Sample.short(seed), Sample.long(seed))
-  expect value_rows(sample, seed) == expected_rows(sample)
+  expect_model_values(sample, seed)
 }
 
 test "with costs, each line has its saving, and equal gains go by saving" (seed: u64) {
   sample = each(Sample.short(seed), Sample.long(seed)).with_costs(seed)
-  expect value_rows(sample, seed) == expected_rows(sample)
+  expect_model_values(sample, seed)
 }
 
 test "if some day for a permit wasn't tried, the table says so" (seed: u64) {
   sample = each(Sample.short(seed), Sample.long(seed))
-  lines = read_section(render(sample.shoot()), "VALUE OF AN EXTRA DAY OR A LONGER PERMIT")
+  lines = read_section(render(sample.shoot()), values_heading)
   for id, scene in sample.scenes {
     for day in sample.days.filter(day => not scene.is_permitted(day.date)) {
       was_tried = lines.any(line => line.starts_with("Permit for Scene {id} {dated(day.date)} "))
@@ -471,7 +268,7 @@ test "savings that look the same are ordered by their exact values" {
     scene Sled | snow
     pickup 1
     """)
-  expect read_section(text, "VALUE OF AN EXTRA DAY OR A LONGER PERMIT")[1..3]
+  expect read_section(text, values_heading)[1..3]
     == ["Extra day Thu 2027-05-06 0% 0% 0.00 0", "Extra day Wed 2027-05-05 0% 0% 0.00 0"]
 }
 
@@ -502,7 +299,7 @@ test "a spare day gets the right lines, however three permits lie around it" {
   scenes =
     [each(permits), each(permits), each(permits)].map(permit => SampleScene { suits: [0], permit })
   sample = Sample { days, spare_days: [SampleDay { date: 3, faces: [3, 0, 3] }], scenes }
-  expect value_rows(sample, 0) == expected_rows(sample)
+  expect_model_values(sample, 0)
 }
 
 // This doesn't depend on how permits are grouped, or on which side of the shoot the day is.
@@ -534,7 +331,7 @@ test "the report gives the shoot's dates, and the scene that each letter stands 
   var key: List<Text> = ["Scene Weather Permit"]
   for id, scene in sample.scenes {
     permit = scene.permit_text() else "not needed"
-    key.push("{alphabet[id..id + 1]} Scene {id} {scene.weather_text()} {permit}")
+    key.push("{letter_of(id)} Scene {id} {scene.weather_text()} {permit}")
   }
 
   expect read_section(text, "SCENES") == key

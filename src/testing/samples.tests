@@ -197,6 +197,8 @@ pub fn Sample.permit_also(edit self, scene: Int, date: Int) {
   spans.push((date, date))
 }
 
+pub fn Sample.all_scenes(self) -> List<Int> { List.filled_by(@scenes.size, id => id) }
+
 pub fn Sample.allows(self, scene: Int, day: Int, weather: Weather) -> Bool {
   @scenes[scene].suits.has(weather) and @scenes[scene].is_permitted(@days[day].date)
 }
@@ -290,6 +292,6 @@ pub fn CostSearch.choose(
 
 pub fn Sample.expected_cost(self) -> Money {
   var search = CostSearch { sample: self }
-  total = search.prospect(0, List.filled_by(@scenes.size, id => id)).cost
+  total = search.prospect(0, @all_scenes()).cost
   Money(Integer.from_i128(total), Nat.from_u64(u64(@all_rolls(0))))
 }

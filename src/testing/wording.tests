@@ -1,4 +1,4 @@
-// The sentences that recur in reports. They're written out here, and never taken from
+// The sentences and letters that recur in reports. They're written out here, and never taken from
 // src/report.stet, so that the tests notice a slip there.
 
 // Below the table of values.
@@ -29,3 +29,7 @@ pub const missed_warning =
   "If an ignored scene is unshot, your chance is 0%, whatever your row says."
 
 pub const plus_note = "If an ignored scene is unshot and your letters have a + row, use that one."
+
+// Tests and models number the scenes from 0, and only use letters to match a report's text.
+pub fn letter_of(scene: Int) -> Str { "ABCDEFGHIJKLMNOPQRST"[scene..scene + 1] }
+pub fn spell(scenes: [Int]) -> Text { scenes.map(scene => letter_of(scene)).join("") }

@@ -1,14 +1,15 @@
 import big { Integer, Nat }
 import random
 import ./shoot_file
-import ./testing/reader { find_row, read_section, read_sheet }
+import ./testing/crew { Crew }
+import ./testing/reader { find_row, ignored_scenes, read_section, read_sheet }
 import ./testing/samples {
   CostSearch, Sample, SampleDay, SampleScene, calendar_date, dated, weather_names,
 }
 import ./testing/screen { as_displayed }
 import ./testing/sheet_model { expected_sheet }
 import ./testing/value_model { expected_footnotes, expected_rows, extra_day_offers, permit_offers }
-import ./testing/wording { letter_of, missed_warning, nearest_days_note, plus_note, spell }
+import ./testing/wording { letter_of, missed_warning, nearest_days_note, plus_note }
 
 const calendar = """
   weather sun rain snow
@@ -50,45 +51,16 @@ test "a tiny chance isn't called impossible" {
   expect not text.contains("IMPOSSIBLE")
 }
 
-// The cells that haven't been looked up yet, and the rolls that finish from each row that has.
-data Walk { unread: Map<Text, Text>, rolls: Map<Text, Int> = Map() }
-
-fn Walk.look_up(edit self, row: Str, heading: Str) -> Text {
-  @unread.swap_remove("{row} {heading}") else panic("the sheet has no {heading} for {row}")
-}
-
-// Follows the sheet through every run of weather, checking each call and each printed chance.
-// Returns how many rolls of the dice finish.
-fn Walk.follow(edit self, sample: Sample, day: Int, left: Str) -> Int {
-  if left.is_empty() { return sample.all_rolls(day) }
-  row = "{calendar_date(sample.days[day].date)} {left}"
-  if @rolls.get(row) is some(known) { return known }
-  var rolls = 0
-  for weather, faces in sample.days[day].faces {
-    if faces == 0 { continue }
-    call = @look_up(row, weather_names[weather])
-    if call == "lost" { continue }
-    allowed = left.bytes.filter(scene => sample.allows(scene - 'A', day, weather))
-    expect if call == "wait" { allowed.is_empty() } else { call.size == 1 and allowed.has(call[0]) }
-    rolls += faces * @follow(sample, day + 1, left.replace(call, ""))
-  }
-
-  printed_chance = @look_up(row, "chance")
-  expect printed_chance == sample.chance_of_rolls(day, rolls).percent()
-  @rolls[row] = rolls
-  rolls
-}
-
 test "following the printed sheet is legal, and finishes with the best chance" (seed: u64) {
   sample = each(Sample.short(seed), Sample.long(seed))
   best = sample.best_chance()
   text = render(shoot_file.parse(sample.file(seed)))
   expect text.lines()[1] == "Chance of finishing: {best.percent()} (exactly {best.fraction()})"
   expect text.contains("IMPOSSIBLE") == best.is_zero()
-  var walk = Walk { unread: read_sheet(text) }
-  rolls = if best.is_zero() { 0 } else { walk.follow(sample, 0, spell(sample.all_scenes())) }
+  var crew = Crew(sample, text)
+  rolls = if best.is_zero() { 0 } else { crew.finishing_rolls(0, sample.all_scenes()) }
   expect sample.chance_of_rolls(0, rolls) == best
-  expect walk.unread.is_empty()  // The sheet has nothing that a crew couldn't reach.
+  expect crew.unread.is_empty()  // The sheet has nothing that a crew couldn't reach.
 }
 
 test "with costs, the sheet has the search's calls and stars, and no other rows" (seed: u64) {
@@ -172,11 +144,11 @@ test "whatever a crew has left, the sheet never tells it a better chance than it
   cells = read_sheet(text)
   for day, forecast in sample.days {
     date = calendar_date(forecast.date)
-    ignored = cells.get("{date} ignore") else ""
+    ignored = ignored_scenes(cells, date)
     for left in every_mix(sample.scenes.size).filter(mix => not mix.is_empty()) {
-      in_row = cells.get("{find_row(cells, date, spell(left))} chance") else continue
+      in_row = cells.get("{find_row(cells, date, left)} chance") else continue
       chance = sample.chance_of_rolls(day, search.prospect(day, left).rolls)
-      if left.any(id => ignored.contains(letter_of(id))) {
+      if left.any(id => ignored.has(id)) {
         expect cells.has("{date} warning") and chance.is_zero()
       } else if in_row != chance.percent() {
         // The row is that of a crew with the same letters, which has missed a scene.
@@ -186,36 +158,16 @@ test "whatever a crew has left, the sheet never tells it a better chance than it
   }
 }
 
-// Follows a printed sheet forward, checking that each call is legal. Returns how many rolls of the
-// dice end with each list of scenes unshot.
-fn endings(sample: Sample, cells: Map<Text, Text>) -> Map<Text, Int> {
-  var rolls_by_left = Map<Text, Int>()
-  rolls_by_left[spell(sample.all_scenes())] = 1
-  for day, forecast in sample.days {
-    for left, rolls in replace(edit rolls_by_left, Map()) {
-      for weather, faces in forecast.faces {
-        if faces == 0 { continue }
-        key = "{find_row(cells, calendar_date(forecast.date), left)} {weather_names[weather]}"
-        call = if left.is_empty() { "wait" } else { cells[key].trim_suffix("*") }
-        expect call == "wait"
-          or (call.size == 1 and left.contains(call) and sample.allows(call[0] - 'A', day, weather))
-        rolls_by_left.get_or_insert(left.replace(call, ""), 0) += rolls * faces
-      }
-    }
-  }
-
-  rolls_by_left
-}
-
 test "the pickups are just those of a crew that follows the printed sheet" (seed: u64) {
   sample = each(Sample.short(seed), Sample.long(seed)).with_costs(seed)
   text = render(shoot_file.parse(sample.file(seed)))
+  var crew = Crew(sample, text)
   var finished = 0, unshot = List.filled(sample.scenes.size, 0), total: i128 = 0
-  for left, rolls in endings(sample, read_sheet(text)) {
+  for left, rolls in crew.endings() {
     if left.is_empty() { finished = rolls }
-    for scene in left.bytes {
-      unshot[scene - 'A'] += rolls
-      total += i128(rolls) * sample.costs[scene - 'A']
+    for scene in left {
+      unshot[scene] += rolls
+      total += i128(rolls) * sample.costs[scene]
     }
   }
 

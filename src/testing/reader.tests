@@ -1,6 +1,6 @@
 // Reads a printed report as its user would, knowing nothing of how it was made.
 import time { Date }
-import ./wording { missed_warning, plus_note }
+import ./wording { missed_warning, plus_note, spell }
 
 // The lines under a heading, with one space between words.
 pub fn read_section(text: Str, heading: Str) -> List<Text> {
@@ -38,10 +38,14 @@ pub fn read_sheet(text: Str) -> Map<Text, Text> {
 }
 
 // Finds a crew's row by doing just what the lines below the page's rows say.
-pub fn find_row(cells: Map<Text, Text>, date: Date, left: Str) -> Text {
-  var shown: Text = left
-  for scene in (cells.get("{date} ignore") else "").chars { shown = shown.replace("{scene}", "") }
+pub fn find_row(cells: Map<Text, Text>, date: Date, left: [Int]) -> Text {
+  ignored = ignored_scenes(cells, date)
+  shown = left.filter(scene => not ignored.has(scene))
   if shown.is_empty() { return "{date} none" }
-  row = "{date} {shown}"
+  row = "{date} {spell(shown)}"
   if shown != left and cells.has("{row}+ chance") { "{row}+" } else { row }
+}
+
+pub fn ignored_scenes(cells: Map<Text, Text>, date: Date) -> List<Int> {
+  (cells.get("{date} ignore") else "").bytes.map(letter => Int(letter) - 'A')
 }

@@ -32,7 +32,6 @@ pub data Valuation { extension: Extension, chance: Chance, gain: Chance, saving:
 
 // Plans the shoot again with each extension alone. The most valuable comes first.
 pub fn value_all(plan: Plan) -> List<Valuation> {
-  proved require plan.is_final()
   claim is_permutation(result.map(valuation => valuation.extension), all_on_offer(plan.shoot))
 
   // **True values.** Each chance is the best for the shoot with just that change, and each gain is
@@ -50,10 +49,10 @@ fn is_worth_more(a: Valuation, b: Valuation) -> Bool {
 }
 
 fn value(plan: Plan, extension: Extension) -> Valuation {
-  proved require plan.is_final() and repeats_no_date(plan.shoot, extension)
+  proved require repeats_no_date(plan.shoot, extension)
   claim result.extension == extension and is_right_value(plan.shoot, result)
 
-  changed = Plan(extended(copy plan.shoot, extension)).priced()
+  changed = Plan(extended(copy plan.shoot, extension))
   chance = changed.chance()
   base = plan.chance()
   gain = chance.minus(base) else panic("more freedom can't lower the best chance")
@@ -61,7 +60,7 @@ fn value(plan: Plan, extension: Extension) -> Valuation {
 }
 
 fn saving_from(plan: Plan, changed: Plan) -> Money? {
-  proved require plan.is_final() and changed.is_final() and changed.shoot.costs == plan.shoot.costs
+  proved require changed.shoot.costs == plan.shoot.costs
   claim is_right_saving(plan.shoot, changed.shoot, result)
 
   base = try plan.expected_cost()

@@ -3,7 +3,7 @@ import cli
 import io
 import system
 import ./extensions
-import ./plan { Plan }
+import ./plan { Draft }
 import ./report
 import ./shoot_file
 
@@ -33,7 +33,7 @@ claim before extensions.value(_, _) {
 }
 
 // Nor is any expected cost worked out until then.
-claim before Plan.priced(_) {
+claim before Draft.into_plan(_) {
   any report.first_part(_) returned text { io.write_stdout(text.bytes) returned _ }
 }
 
@@ -43,10 +43,10 @@ fn complain(exit_code: u8, message: Str) -> u8 {
 
 // The first part is written with no buffer, and any failure stops the work. A reader that leaves
 // after that, as `head` does, ends the command quietly.
-fn print_report(take plan: Plan) {
-  io.write_stdout(report.first_part(plan))
-  priced = plan.priced()
-  io.with_stdout(print => print(report.second_part(priced)))
+fn print_report(take draft: Draft) {
+  io.write_stdout(report.first_part(draft))
+  plan = draft.into_plan()
+  io.with_stdout(print => print(report.second_part(plan)))
 }
 
 fn main() -> u8 {
@@ -57,7 +57,7 @@ fn main() -> u8 {
 
   text = input.utf8() else return complain(exit_mistake, "the input isn't UTF-8 text")
   shoot = shoot_file.parse(text) catch mistake { return complain(exit_mistake, mistake.describe()) }
-  print_report(Plan(shoot)) catch e {
+  print_report(Draft(shoot)) catch e {
     return complain(exit_output_lost, "the output is incomplete: {e}")
   }
 

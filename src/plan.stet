@@ -28,22 +28,36 @@ spec fn is_cost_outlook(shoot: Shoot, day: Int, outlook: [Nat]) -> Bool {
   }
 }
 
-// There's an outlook for each day, and one for the morning after the last. A plan has no cost
-// outlooks until it's priced, so that its chance doesn't wait for them.
+// There's an outlook for each day, and one for the morning after the last.
+spec fn are_outlooks(shoot: Shoot, outlooks: [Outlook]) -> Bool {
+  outlooks.size == shoot.days.size + 1
+    and every day, outlook in outlooks { is_outlook(shoot, day, outlook) }
+}
+
+spec fn are_cost_outlooks(shoot: Shoot, outlooks: [CostOutlook]) -> Bool {
+  outlooks.size == shoot.days.size + 1
+    and every day, outlook in outlooks { is_cost_outlook(shoot, day, outlook) }
+}
+
+// The first half of a plan, which gives the chance of finishing without waiting for any cost. It
+// makes no choices, since costs may decide between those that have equal chances.
+pub type Draft { pub readonly shoot: Shoot, outlooks: List<Outlook> }
+  claim are_outlooks(@shoot, @outlooks)
+  claim @shoot.has_valid_calendar()
+
 pub type Plan {
   pub readonly shoot: Shoot,
   outlooks: List<Outlook>,
-  cost_outlooks: List<CostOutlook> = [],
+  cost_outlooks: List<CostOutlook>?,
 }
-  claim @outlooks.size == @shoot.days.size + 1
-  claim every day, outlook in @outlooks { is_outlook(@shoot, day, outlook) }
-  claim @cost_outlooks.is_empty() or (@shoot.has_costs() and @cost_outlooks.size == @outlooks.size)
-  claim every day, outlook in @cost_outlooks { is_cost_outlook(@shoot, day, outlook) }
+  claim are_outlooks(@shoot, @outlooks)
+  claim (@cost_outlooks is not none) == @shoot.has_costs()
+  claim if @cost_outlooks is some(outlooks) { are_cost_outlooks(@shoot, outlooks) }
   // **No hindsight.** The days that are listed before a morning have all passed by then, and no
   // date has two mornings.
   claim @shoot.has_valid_calendar()
 
-pub fn Plan.new(shoot: Shoot) -> Plan {
+pub fn Draft.new(shoot: Shoot) -> Draft {
   proved require shoot.has_valid_calendar()
   claim identical(result.shoot, shoot)
 
@@ -57,23 +71,31 @@ pub fn Plan.new(shoot: Shoot) -> Plan {
     outlooks[day] = outlook_on(shoot, day, outlooks[day + 1])
   }
 
-  Plan { shoot, outlooks }
+  Draft { shoot, outlooks }
 }
 
-// Works out the expected costs, if the shoot has any. From then on, they decide between choices
-// that have equal chances.
-pub fn Plan.priced(take self) -> Plan {
-  claim identical(result.shoot, old @shoot) and result.is_final()
+pub fn Draft.chance(self) -> Chance {
+  // **Exact.** This is the best chance of finishing, with nothing rounded.
+  claim result.equals_ratio(best_weight(@shoot, 0, @shoot.all_scenes()), all_weight(@shoot, 0))
 
-  if not @shoot.has_costs() { return self }
-  cost_outlooks = all_cost_outlooks(self)
-  Plan { ..self, cost_outlooks }
+  Chance(@outlooks[0][@shoot.all_scenes().bits], weight_from(@shoot, 0))
 }
 
-pub fn Plan.is_priced(self) -> Bool { not @cost_outlooks.is_empty() }
+// Works out the expected costs, if the shoot has any.
+pub fn Draft.into_plan(take self) -> Plan {
+  claim identical(result.shoot, old @shoot)
 
-// True if the plan's choices take account of any costs that its shoot has.
-pub spec fn Plan.is_final(self) -> Bool { @is_priced() == @shoot.has_costs() }
+  cost_outlooks = if @shoot.has_costs() { some(all_cost_outlooks(self)) } else { none }
+  Draft { shoot, outlooks } = take self
+  Plan { shoot, outlooks, cost_outlooks }
+}
+
+pub fn Plan.new(shoot: Shoot) -> Plan {
+  proved require shoot.has_valid_calendar()
+  claim identical(result.shoot, shoot)
+
+  Draft(shoot).into_plan()
+}
 
 // Returns the scene to shoot, or none to wait. It's told no weather but this morning's.
 pub fn Plan.choice(self, day: Size, weather: Weather, left: SceneSet) -> SceneId? {
@@ -87,12 +109,12 @@ pub fn Plan.choice(self, day: Size, weather: Weather, left: SceneSet) -> SceneId
     == best_over_choices(@shoot, day, weather, left, @shoot.scenes.size)
 
   // **Cheapest.** No other choice with that chance leaves a lower expected cost.
-  claim if @is_priced() {
+  claim if @shoot.has_costs() {
     least_cost(@shoot, day + 1, left.after(result))
       == least_over_choices(@shoot, day, weather, left, @shoot.scenes.size)
   }
 
-  costs: [Nat] = if @is_priced() { @cost_outlooks[day + 1] } else { [] }
+  costs: [Nat]? = if @cost_outlooks is some(outlooks) { outlooks[day + 1] } else { none }
   best_choice(@shoot, day, weather, left, @outlooks[day + 1], costs)
 }
 
@@ -105,7 +127,6 @@ pub fn Plan.chance_from(self, day: Size, left: SceneSet) -> Chance {
 }
 
 pub fn Plan.chance(self) -> Chance {
-  // **Exact.** This is the best chance of finishing, with nothing rounded.
   claim result.equals_ratio(best_weight(@shoot, 0, @shoot.all_scenes()), all_weight(@shoot, 0))
 
   @chance_from(0, @shoot.all_scenes())
@@ -113,15 +134,14 @@ pub fn Plan.chance(self) -> Chance {
 
 // Returns none if the shoot has no costs.
 pub fn Plan.expected_cost(self) -> Money? {
-  proved require @is_final()
   claim match result {
     some(cost) => @shoot.has_costs()
       and cost.equals_ratio(least_cost(@shoot, 0, @shoot.all_scenes()), all_weight(@shoot, 0))
     none => not @shoot.has_costs()
   }
 
-  outlook = try @cost_outlooks.first()
-  Money(outlook[@shoot.all_scenes().bits].to_integer(), weight_from(@shoot, 0))
+  outlooks = try @cost_outlooks
+  Money(outlooks[0][@shoot.all_scenes().bits].to_integer(), weight_from(@shoot, 0))
 }
 
 // Returns the weight of every run of weather from this day to the end.
@@ -167,25 +187,24 @@ fn finishing_weight(shoot: Shoot, day: Size, left: SceneSet, tomorrow: [Nat]) ->
   for weather, weight in shoot.days[day].weights {
     invariant total.value() == best_over_weather(shoot, day, left, weather)
 
-    choice = best_choice(shoot, day, weather, left, tomorrow, [])
+    choice = best_choice(shoot, day, weather, left, tomorrow)
     total = total.add(weight.mul(tomorrow[left.after(choice).bits]))
   }
 
   total
 }
 
-fn all_cost_outlooks(plan: Plan) -> List<CostOutlook> {
-  claim result.size == plan.outlooks.size
-  claim every day, outlook in result { is_cost_outlook(plan.shoot, day, outlook) }
+fn all_cost_outlooks(draft: Draft) -> List<CostOutlook> {
+  claim are_cost_outlooks(draft.shoot, result)
 
-  days = plan.shoot.days.size
+  days = draft.shoot.days.size
   var costs = List.filled(days + 1, List<Nat>())
-  costs[days] = cost_outlook_at_end(plan.shoot)
+  costs[days] = cost_outlook_at_end(draft.shoot)
   for day in reverse 0..days {
     // As with chances, all the later days are already right.
-    invariant every later in day..=days { is_cost_outlook(plan.shoot, later, costs[later]) }
+    invariant every later in day..=days { is_cost_outlook(draft.shoot, later, costs[later]) }
 
-    costs[day] = cost_outlook_on(plan.shoot, day, plan.outlooks[day + 1], costs[day + 1])
+    costs[day] = cost_outlook_on(draft.shoot, day, draft.outlooks[day + 1], costs[day + 1])
   }
 
   costs
@@ -238,22 +257,22 @@ fn weighted_cost(shoot: Shoot, day: Size, left: SceneSet, tomorrow: [Nat], costs
   total
 }
 
-// `costs` is tomorrow's cost outlook, or is empty to choose without it.
+// `costs` is tomorrow's cost outlook, if costs are to decide between equal chances.
 fn best_choice(
   shoot: Shoot,
   day: Size,
   weather: Weather,
   left: SceneSet,
   tomorrow: [Nat],
-  costs: [Nat],
+  costs: [Nat]? = none,
 ) -> SceneId? {
   proved require day < shoot.days.size and is_outlook(shoot, day + 1, tomorrow)
   proved require left.bits < tomorrow.size
-  proved require costs.is_empty() or is_cost_outlook(shoot, day + 1, costs)
+  proved require if costs is some(outlook) { is_cost_outlook(shoot, day + 1, outlook) }
   claim is_legal(shoot, day, weather, left, result)
   claim best_weight(shoot, day + 1, left.after(result))
     == best_over_choices(shoot, day, weather, left, shoot.scenes.size)
-  claim if not costs.is_empty() {
+  claim if costs is not none {
     least_cost(shoot, day + 1, left.after(result))
       == least_over_choices(shoot, day, weather, left, shoot.scenes.size)
   }
@@ -262,7 +281,7 @@ fn best_choice(
   for id, scene in shoot.scenes {
     invariant best_weight(shoot, day + 1, left.after(best))
       == best_over_choices(shoot, day, weather, left, id)
-    invariant if not costs.is_empty() {
+    invariant if costs is not none {
       least_cost(shoot, day + 1, left.after(best))
         == least_over_choices(shoot, day, weather, left, id)
     }
@@ -270,7 +289,10 @@ fn best_choice(
     if not left.has(id) or not scene.allows(shoot.days[day].date, weather) { continue }
     (after_scene, after_best) = (left.without(id).bits, left.after(best).bits)
     var order = tomorrow[after_scene].compare(tomorrow[after_best])
-    if order == 0 and not costs.is_empty() { order = costs[after_best].compare(costs[after_scene]) }
+    if order == 0 and costs is some(outlook) {
+      order = outlook[after_best].compare(outlook[after_scene])
+    }
+
     if order > 0 or (order == 0 and wins_tie(shoot, id, best)) { best = id }
   }
 

@@ -9,7 +9,7 @@ const outdoor = SampleScene { suits: [sun], permit: none }
 // Plans for the days numbered from 1 on, each as likely to be sunny as wet.
 fn plan_for(day_count: Size, scenes: List<SampleScene>, costs: List<Cost> = []) -> Plan {
   days = List.filled_by(day_count, day => SampleDay { date: day + 1, faces: [3, 0, 3] })
-  Plan(Sample { days, scenes, costs }.shoot()).priced()
+  Plan(Sample { days, scenes, costs }.shoot())
 }
 
 test "the cover set is saved for rain" {
@@ -71,11 +71,13 @@ test "the expected cost stays exact when the weights outgrow 64 bits" {
     == "999999999/1180591620717411303424"
 }
 
-test "a shoot with no costs isn't priced" { expect not plan_for(2, [indoor, outdoor]).is_priced() }
+test "a shoot with no costs gets no cost outlooks" {
+  expect plan_for(2, [indoor, outdoor]).cost_outlooks is none
+}
 
 test "the expected cost is the one that an exhaustive search finds" (seed: u64) {
   sample = each(Sample.short(seed), Sample.long(seed)).with_costs(seed)
-  plan = Plan(sample.shoot()).priced()
+  plan = Plan(sample.shoot())
   expect plan.chance() == sample.best_chance()
   expect plan.expected_cost() == sample.expected_cost()
 }

@@ -6,26 +6,24 @@ import ./extensions { Extension }
 import ./layout
 import ./money { Money }
 import ./pickups { Risk }
-import ./plan { Plan }
+import ./plan { Draft, Plan }
 import ./scene_set { SceneId }
 import ./sheet { Call, Page }
 import ./shoot { Day, Scene, Shoot, Span, Weather }
 import ./short_sheet { Label }
 
 // Everything above the table of values. It needs no more planning, so it can be printed at once.
-pub fn first_part(plan: Plan) -> Text {
-  require not plan.shoot.days.is_empty()
+pub fn first_part(draft: Draft) -> Text {
+  require not draft.shoot.days.is_empty()
 
-  var sections: List<Text> = [summary(plan)]
-  if plan.chance().is_zero() { sections.push(obstacles(plan.shoot)) }
-  sections.push(scene_key(plan.shoot))
+  var sections: List<Text> = [summary(draft)]
+  if draft.chance().is_zero() { sections.push(obstacles(draft.shoot)) }
+  sections.push(scene_key(draft.shoot))
   "{sections.join("\n")}\n"
 }
 
 // The table of values, which plans the shoot again for each line, then any pickups and the sheet.
 pub fn second_part(plan: Plan) -> Text {
-  proved require plan.is_final()
-
   var sections: List<Text> = [value_table(plan)]
   if plan.expected_cost() is some(cost) {
     pages = sheet.pages(plan)
@@ -38,11 +36,11 @@ pub fn second_part(plan: Plan) -> Text {
   sections.join("\n")
 }
 
-fn summary(plan: Plan) -> Text {
-  days = plan.shoot.days
-  scenes = plan.shoot.scenes.size.with_noun("scene", "scenes")
+fn summary(draft: Draft) -> Text {
+  days = draft.shoot.days
+  scenes = draft.shoot.scenes.size.with_noun("scene", "scenes")
   dates = "{long_date(days[0].date)} to {long_date(days[days.size - 1].date)}"
-  chance = plan.chance()
+  chance = draft.chance()
   """
     {scenes} in {days.size.with_noun("day", "days")}, {dates}
     Chance of finishing: {chance.percent()} (exactly {chance.fraction()})
@@ -88,11 +86,9 @@ fn scene_key(shoot: Shoot) -> Text {
 }
 
 fn value_table(plan: Plan) -> Text {
-  proved require plan.is_final()
-
   var headings: List<Text> = ["Change", "Date", "Chance", "Gain"]
   var alignments: List<unicode.Align> = [:left, :left, :right, :right]
-  if plan.is_priced() {
+  if plan.shoot.has_costs() {
     headings.push("Saving")
     alignments.push(:right)
   }

@@ -20,8 +20,8 @@ const calendar = """
   """
 
 fn render(shoot: Shoot) -> Text {
-  plan = Plan(shoot)
-  first_part(plan) + second_part(plan.priced())
+  draft = Draft(shoot)
+  first_part(draft) + second_part(draft.into_plan())
 }
 
 fn report_on(lines: Str) -> Text { render(shoot_file.parse("{calendar}\n{lines}")) }
@@ -63,7 +63,7 @@ test "a tiny chance isn't called impossible" {
 
 test "costs change nothing above the table of values" (seed: u64) {
   sample = Sample.long(seed)
-  top = first_part(Plan(sample.shoot()))
+  top = first_part(Draft(sample.shoot()))
   expect render(sample.with_costs(seed).shoot()).starts_with("{top}VALUE OF")
 }
 

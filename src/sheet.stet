@@ -33,8 +33,6 @@ pub data Page { day: Size, weather: List<Weather>, rows: List<Row> }
 
 // Returns a page for each day on which there may still be scenes to shoot.
 pub fn pages(plan: Plan) -> List<Page> {
-  proved require plan.is_final()
-
   // **Right throughout.** Each row has its exact chance, and a best call for any weather that can
   // happen on its day.
   claim every day, page in result { is_right_page(plan.shoot, day, page) }
@@ -82,7 +80,6 @@ pub fn pages(plan: Plan) -> List<Page> {
 }
 
 fn page_for(plan: Plan, day: Size, reached: Set<SceneSet>) -> Page {
-  proved require plan.is_final()
   claim is_right_page(plan.shoot, day, result)
   claim every left in reached {
     any row in result.rows { row.left == left }
@@ -99,7 +96,6 @@ fn page_for(plan: Plan, day: Size, reached: Set<SceneSet>) -> Page {
 }
 
 fn row_for(plan: Plan, day: Size, weather: [Weather], left: SceneSet) -> Row {
-  proved require plan.is_final()
   claim result.left == left and is_right_row(plan.shoot, day, weather, result)
 
   calls = weather.map(kind => call_for(plan, day, kind, left))
@@ -107,7 +103,6 @@ fn row_for(plan: Plan, day: Size, weather: [Weather], left: SceneSet) -> Row {
 }
 
 fn call_for(plan: Plan, day: Size, weather: Weather, left: SceneSet) -> Call {
-  proved require plan.is_final()
   claim if result is :shoot(scene) | :starred(some(scene)) {
     is_legal(plan.shoot, day, weather, left, scene)
   }
@@ -121,7 +116,7 @@ fn call_for(plan: Plan, day: Size, weather: Weather, left: SceneSet) -> Call {
   choice = plan.choice(day, weather, left)
   proof no_choice_does_better(plan.shoot, day, weather, left, plan.shoot.scenes.size)
   if plan.chance_from(day + 1, left.after(choice)).is_zero() {
-    return if plan.is_priced() { :starred(choice) } else { :lost }
+    return if plan.shoot.has_costs() { :starred(choice) } else { :lost }
   }
 
   if choice is some(scene) { :shoot(scene) } else { :wait }

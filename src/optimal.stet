@@ -5,7 +5,7 @@
 // and a chance is the weight of the runs that finish, divided by the weight of all runs. In
 // the same way, a weighted cost adds up each run's cost times its weight.
 import ./scene_set { SceneId, SceneSet }
-import ./shoot { Shoot, Weather }
+import ./shoot { Costs, Shoot, Weather }
 
 // The weight of every run of weather from this day to the end.
 pub spec fn all_weight(shoot: Shoot, day: Int) -> Int {
@@ -72,21 +72,27 @@ pub spec fn best_over_choices(
   max(others, best_weight(shoot, day + 1, left.without(scene)))
 }
 
-// What the pickups cost if these scenes are never shot. This counts the first `count` scenes.
-pub spec fn pickup_cost(shoot: Shoot, left: SceneSet, count: Int) -> Int {
-  require 0 <= count <= shoot.costs.size
+// What the pickups cost if these scenes are never shot.
+pub spec fn pickup_cost(shoot: Shoot, left: SceneSet) -> Int {
+  costs = shoot.costs else return 0
+  cost_over_scenes(costs, left, costs.size)
+}
+
+// The part of `pickup_cost` that comes from the first `count` scenes.
+pub spec fn cost_over_scenes(costs: Costs, left: SceneSet, count: Int) -> Int {
+  require 0 <= count <= costs.size
   decreases count
 
   if count == 0 { return 0 }
   scene = count - 1
-  pickup_cost(shoot, left, scene) + if left.has(scene) { shoot.costs[scene] } else { 0 }
+  cost_over_scenes(costs, left, scene) + if left.has(scene) { costs[scene] } else { 0 }
 }
 
 // The weighted cost, if each morning from this one has the cheapest of its best choices.
 pub spec fn least_cost(shoot: Shoot, day: Int, left: SceneSet) -> Int {
   decreases (shoot.days.size - day, 2, 0)
 
-  if day < 0 or day >= shoot.days.size { return pickup_cost(shoot, left, shoot.costs.size) }
+  if day < 0 or day >= shoot.days.size { return pickup_cost(shoot, left) }
   least_over_weather(shoot, day, left, shoot.days[day].weights.size)
 }
 

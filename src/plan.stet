@@ -220,10 +220,11 @@ fn cost_outlook_at_end(shoot: Shoot) -> CostOutlook {
 }
 
 fn total_cost(shoot: Shoot, left: SceneSet) -> Nat {
-  claim result.value() == pickup_cost(shoot, left, shoot.costs.size)
+  claim result.value() == pickup_cost(shoot, left)
 
+  costs = shoot.costs else panic("only a shoot with costs has pickups to pay for")
   var total = 0
-  for id, cost in shoot.costs {
+  for id, cost in costs {
     if left.has(id) { total += cost }
   }
 

@@ -126,13 +126,14 @@ fn describe(shoot: Shoot, extension: Extension) -> (Text, Date) {
 }
 
 fn pickup_table(shoot: Shoot, expected: Money, risks: [Risk]) -> Text {
+  costs = shoot.costs else panic("only a shoot with costs has an expected cost")
   var rows: List<List<Text>> = [["", "Scene", "Cost", "Unshot", "Exactly"]]
   for risk in risks {
     (id, unshot) = (risk.scene, risk.unshot)
     rows.push([
       letter(id),
       layout.name(shoot.scenes[id].name),
-      "{shoot.costs[id]}",
+      "{costs[id]}",
       unshot.percent(),
       unshot.fraction(),
     ])

@@ -182,7 +182,7 @@ pub spec fn sheet_cost(shoot: Shoot, sheet: [Page], day: Int, left: SceneSet, ki
   require 0 <= day, 0 <= kinds <= kinds_on(shoot, day)
   decreases (shoot.days.size - day, kinds)
 
-  if day >= shoot.days.size { return pickup_cost(shoot, left, shoot.costs.size) }
+  if day >= shoot.days.size { return pickup_cost(shoot, left) }
   if kinds == 0 { return 0 }
   weather: Weather = kinds - 1
   next = after_call(sheet, day, weather, left) else left

@@ -21,20 +21,20 @@ pub const max_cost = 999_999_999
 // What it costs to come back for a scene that's still unshot after the last day.
 pub type Cost = Int where 0 <= it <= max_cost
 
-// Spare days aren't part of the shoot, but could be added to it. There's a cost for each scene, or
-// else none at all.
+// Spare days aren't part of the shoot, but could be added to it. If there are costs, each scene
+// has one.
 pub data Shoot {
   weather_names: List<Text>,
   days: List<Day>,
   spare_days: List<Day> = [],
   scenes: Scenes,
-  costs: Costs = [],
+  costs: Costs? = none,
 }
 
 pub type Scenes = List<Scene> where it.size <= max_scenes
 pub type Costs = List<Cost> where it.size <= max_scenes
 
-pub fn Shoot.has_costs(self) -> Bool { not @costs.is_empty() }
+pub fn Shoot.has_costs(self) -> Bool { @costs is not none }
 
 // The days are in date order, and no date is listed twice, whether as a day or as a spare day.
 pub spec fn Shoot.has_valid_calendar(self) -> Bool {

@@ -114,7 +114,7 @@ spec fn strategy_cost(
   decreases (shoot.days.size - seen.size, kinds)
 
   day = seen.size
-  if day >= shoot.days.size { return pickup_cost(shoot, left, shoot.costs.size) }
+  if day >= shoot.days.size { return pickup_cost(shoot, left) }
   if kinds == 0 { return 0 }
   weather: Weather = kinds - 1
   choice = strategy.choices.get(seen + [weather])

@@ -120,7 +120,7 @@ pub fn Sample.shoot(self) -> Shoot {
     days: @days.map(to_day),
     spare_days: @spare_days.map(to_day),
     scenes,
-    costs: @costs,
+    costs: if @costs.is_empty() { none } else { some(@costs) },
   }
 }
 

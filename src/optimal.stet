@@ -7,6 +7,11 @@
 import ./scene_set { SceneId, SceneSet }
 import ./shoot { Costs, Shoot, Weather }
 
+// How many kinds of weather a day has weights for. The morning after the last day has none.
+pub spec fn kinds_on(shoot: Shoot, day: Int) -> Int {
+  if 0 <= day < shoot.days.size { shoot.days[day].weights.size } else { 0 }
+}
+
 // The weight of every run of weather from this day to the end.
 pub spec fn all_weight(shoot: Shoot, day: Int) -> Int {
   decreases shoot.days.size - day

@@ -3,13 +3,12 @@
 // This works backward over the sheet's rows, which are usually far fewer than the sets of scenes.
 import big { Nat }
 import ./chance { Chance }
-import ./optimal { all_weight }
+import ./optimal { all_weight, kinds_on }
 import ./plan { weight_from }
 import ./scene_set { SceneId, SceneSet }
 import ./sheet { Page }
 import ./sheet_rules { is_right_page, unshot_weight }
 import ./shoot { Shoot }
-import ./strategies { kinds_on }
 
 pub data Risk { scene: SceneId, unshot: Chance }
 

@@ -1,6 +1,7 @@
 // The decision sheet: the plan's choices, for just the mornings that following it can lead to.
 import ./chance { Chance }
-import ./optimal { best_weight, is_legal, least_cost }
+import ./choices { no_choice_does_better }
+import ./optimal { best_weight, is_legal, kinds_on, least_cost }
 import ./plan { Plan }
 import ./scene_set { SceneId, SceneSet }
 import ./sheet_rules {
@@ -8,7 +9,6 @@ import ./sheet_rules {
   leads_to, may_lead_to, sheet_cost, sheet_cost_is_least, sheet_is_attained, sheet_weight,
 }
 import ./shoot { Weather }
-import ./strategies { kinds_on, no_choice_does_better }
 
 // A shoot is lost once no choice and no weather can finish it. If it has costs, the crew carries
 // on with starred calls, each of which is a scene, or none to wait.

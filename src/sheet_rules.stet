@@ -1,14 +1,13 @@
 // What a decision sheet has to give a crew. None of this runs: the sheet's claims refer to it.
+import ./choices { finished_crew_waits, no_choice_does_better, some_choice_is_best }
 import ./optimal {
-  all_weight, best_over_choices, best_over_weather, best_weight, is_legal, least_cost,
+  all_weight, best_over_choices, best_over_weather, best_weight, is_legal, kinds_on, least_cost,
   least_over_choices, least_over_weather, pickup_cost,
 }
 import ./scene_set { SceneId, SceneSet }
 import ./sheet { Call, Page, Row }
 import ./shoot { Shoot, Weather }
-import ./strategies {
-  finishing_needs_a_permit, kinds_on, no_choice_does_better, zero_means_impossible,
-}
+import ./strategies { finishing_needs_a_permit, zero_means_impossible }
 
 // **The best call.** It's legal, and no legal choice leaves a higher chance of finishing. It's
 // starred, or "lost" if the shoot has no costs, just when no legal choice leaves any chance. With
@@ -268,27 +267,6 @@ proof fn cheapest_call_is_found(
   if left.is_empty() {
     finished_crew_waits(shoot, day, weather, left, shoot.scenes.size)
   }
-}
-
-proof fn finished_crew_waits(shoot: Shoot, day: Int, weather: Weather, left: SceneSet, count: Int) {
-  require left.is_empty(), 0 <= day < shoot.days.size, 0 <= count <= shoot.scenes.size
-  decreases count
-  claim least_over_choices(shoot, day, weather, left, count) == least_cost(shoot, day + 1, left)
-
-  if count > 0 { finished_crew_waits(shoot, day, weather, left, count - 1) }
-}
-
-proof fn some_choice_is_best(shoot: Shoot, day: Int, weather: Weather, left: SceneSet, count: Int) {
-  require 0 <= day < shoot.days.size, 0 <= count <= shoot.scenes.size
-  decreases count
-
-  spec best = best_over_choices(shoot, day, weather, left, count)
-  claim best == best_weight(shoot, day + 1, left) or any scene in 0..count {
-    is_legal(shoot, day, weather, left, scene)
-      and best == best_weight(shoot, day + 1, left.without(scene))
-  }
-
-  if count > 0 { some_choice_is_best(shoot, day, weather, left, count - 1) }
 }
 
 // **Only pickups leave scenes behind.** With no costs, a possible shoot's sheet says "lost" before

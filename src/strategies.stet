@@ -1,9 +1,10 @@
 // Proofs that working backward gives what a location manager wants. They measure the planner's
 // answer against whole strategies and schedules, whose definitions take no maximum. None of this
 // runs.
+import ./choices { no_best_choice_costs_less, no_choice_does_better }
 import ./optimal {
-  best_over_choices, best_over_weather, best_weight, is_legal, least_cost, least_over_choices,
-  least_over_weather, pickup_cost,
+  best_over_choices, best_over_weather, best_weight, is_legal, kinds_on, least_cost,
+  least_over_choices, least_over_weather, pickup_cost,
 }
 import ./plan { Plan }
 import ./scene_set { SceneId, SceneSet, set_count }
@@ -38,10 +39,6 @@ spec fn strategy_weight(
   later = strategy_weight(shoot, seen + [weather], next, kinds_on(shoot, day + 1), strategy)
   strategy_weight(shoot, seen, left, weather, strategy)
     + shoot.days[day].weights[weather].value() * later
-}
-
-pub spec fn kinds_on(shoot: Shoot, day: Int) -> Int {
-  if 0 <= day < shoot.days.size { shoot.days[day].weights.size } else { 0 }
 }
 
 // **Unbeatable.** No strategy has a higher chance, even one that remembers all earlier weather.
@@ -79,27 +76,6 @@ proof fn strategy_is_bounded(
     later = strategy_weight(shoot, seen + [weather], next, kinds_on(shoot, day + 1), strategy)
     prove later <= best_weight(shoot, day + 1, next)
   }
-}
-
-pub proof fn no_choice_does_better(
-  shoot: Shoot,
-  day: Int,
-  weather: Weather,
-  left: SceneSet,
-  count: Int,
-) {
-  require 0 <= day < shoot.days.size, 0 <= count <= shoot.scenes.size
-  decreases count
-
-  spec best = best_over_choices(shoot, day, weather, left, count)
-  claim best_weight(shoot, day + 1, left) <= best
-  claim every scene in 0..count {
-    if is_legal(shoot, day, weather, left, scene) {
-      best_weight(shoot, day + 1, left.without(scene)) <= best
-    }
-  }
-
-  if count > 0 { no_choice_does_better(shoot, day, weather, left, count - 1) }
 }
 
 // The weighted cost of the pickups that a strategy leaves. Its arguments are as for its weight.
@@ -173,32 +149,6 @@ proof fn cost_is_bounded(
     prove later_weight <= best_weight(shoot, day + 1, next) <= best
     prove later_weight < best
       or later_cost >= least_over_choices(shoot, day, weather, left, shoot.scenes.size)
-  }
-}
-
-proof fn no_best_choice_costs_less(
-  shoot: Shoot,
-  day: Int,
-  weather: Weather,
-  left: SceneSet,
-  count: Int,
-) {
-  require 0 <= day < shoot.days.size, 0 <= count <= shoot.scenes.size
-  decreases count
-
-  spec best = best_over_choices(shoot, day, weather, left, count)
-  spec least = least_over_choices(shoot, day, weather, left, count)
-  claim best_weight(shoot, day + 1, left) < best or least_cost(shoot, day + 1, left) >= least
-  claim every scene in 0..count {
-    if is_legal(shoot, day, weather, left, scene) {
-      best_weight(shoot, day + 1, left.without(scene)) < best
-        or least_cost(shoot, day + 1, left.without(scene)) >= least
-    }
-  }
-
-  if count > 0 {
-    no_choice_does_better(shoot, day, weather, left, count - 1)
-    no_best_choice_costs_less(shoot, day, weather, left, count - 1)
   }
 }
 

@@ -7,7 +7,7 @@ import ./optimal { all_weight, kinds_on }
 import ./plan { weight_from }
 import ./scene_set { SceneId, SceneSet }
 import ./sheet { Page }
-import ./sheet_rules { is_right_page, unshot_weight }
+import ./sheet_rules { has_right_pages, is_right_page, unshot_weight }
 import ./shoot { Shoot }
 
 pub data Risk { scene: SceneId, unshot: Chance }
@@ -29,7 +29,7 @@ spec fn is_outlook(
 
 // The likeliest pickup comes first, and ties go by scene.
 pub fn risks(shoot: Shoot, sheet: [Page]) -> List<Risk> {
-  proved require shoot.has_costs() and every day, page in sheet { is_right_page(shoot, day, page) }
+  proved require shoot.has_costs() and has_right_pages(shoot, sheet)
   claim result.size == shoot.scenes.size and every scene in 0..shoot.scenes.size {
     any risk in result { risk.scene == scene }
   }
@@ -52,7 +52,7 @@ spec fn is_unshot_chance(shoot: Shoot, sheet: [Page], scene: SceneId, chance: Ch
 }
 
 fn unshot_chance(shoot: Shoot, sheet: [Page], scene: SceneId) -> Chance {
-  proved require every day, page in sheet { is_right_page(shoot, day, page) }
+  proved require has_right_pages(shoot, sheet)
   claim is_unshot_chance(shoot, sheet, scene, result)
 
   var outlook: Outlook = Map()

@@ -5,8 +5,9 @@ import ./optimal { best_weight, is_legal, kinds_on, least_cost }
 import ./plan { Plan }
 import ./scene_set { SceneId, SceneSet }
 import ./sheet_rules {
-  guides, has_no_needless_row, is_best_call, is_complete, is_reached, is_right_page, is_right_row,
-  leads_to, may_lead_to, sheet_cost, sheet_cost_is_least, sheet_is_attained, sheet_weight,
+  guides, has_no_needless_row, has_right_pages, is_best_call, is_complete, is_reached,
+  is_right_page, is_right_row, leads_to, may_lead_to, sheet_cost, sheet_cost_is_least,
+  sheet_is_attained, sheet_weight,
 }
 import ./shoot { Weather }
 
@@ -35,7 +36,7 @@ pub data Page { day: Size, weather: List<Weather>, rows: List<Row> }
 pub fn pages(plan: Plan) -> List<Page> {
   // **Right throughout.** Each row has its exact chance, and a best call for any weather that can
   // happen on its day.
-  claim every day, page in result { is_right_page(plan.shoot, day, page) }
+  claim has_right_pages(plan.shoot, result)
 
   // **No morning left out.** Wherever the sheet leads a crew that hasn't finished, it has a row.
   claim is_complete(plan.shoot, result)
@@ -56,7 +57,7 @@ pub fn pages(plan: Plan) -> List<Page> {
   var sheet = List<Page>(), reached = Set.of([plan.shoot.all_scenes()])
   for day in 0..plan.shoot.days.size {
     invariant sheet.size == day and has_no_needless_row(plan.shoot, sheet)
-    invariant every earlier, page in sheet { is_right_page(plan.shoot, earlier, page) }
+    invariant has_right_pages(plan.shoot, sheet)
     invariant every left: SceneSet {
       reached.has(left) == is_reached(plan.shoot, sheet, day, left)
     }

@@ -57,6 +57,10 @@ pub spec fn is_right_page(shoot: Shoot, day: Int, page: Page) -> Bool {
     and every row in page.rows { is_right_row(shoot, day, page.weather, row) }
 }
 
+pub spec fn has_right_pages(shoot: Shoot, sheet: [Page]) -> Bool {
+  every day, page in sheet { is_right_page(shoot, day, page) }
+}
+
 // True if a crew that has these scenes left on this morning has finished, or can find its row.
 pub spec fn guides(sheet: [Page], day: Int, left: SceneSet) -> Bool {
   left.is_empty() or (0 <= day < sheet.size and any row in sheet[day].rows { row.left == left })
@@ -132,8 +136,7 @@ pub spec fn sheet_weight(shoot: Shoot, sheet: [Page], day: Int, left: SceneSet, 
 }
 
 pub proof fn sheet_is_attained(shoot: Shoot, sheet: [Page], day: Int, left: SceneSet, kinds: Int) {
-  require is_complete(shoot, sheet),
-    every number, page in sheet { is_right_page(shoot, number, page) }
+  require is_complete(shoot, sheet), has_right_pages(shoot, sheet)
   require 0 <= day, 0 <= kinds <= kinds_on(shoot, day)
   require day >= shoot.days.size or guides(sheet, day, left)
   decreases (shoot.days.size - day, kinds)
@@ -158,8 +161,7 @@ pub proof fn sheet_is_attained(shoot: Shoot, sheet: [Page], day: Int, left: Scen
 
 // A crew that has a row today finds a best call in it, and has a row tomorrow.
 proof fn call_is_found(shoot: Shoot, sheet: [Page], day: Int, weather: Weather, left: SceneSet) {
-  require is_complete(shoot, sheet),
-    every number, page in sheet { is_right_page(shoot, number, page) }
+  require is_complete(shoot, sheet), has_right_pages(shoot, sheet)
   require weather < kinds_on(shoot, day), shoot.days[day].weights[weather].value() > 0
   require guides(sheet, day, left)
 
@@ -221,8 +223,7 @@ pub proof fn sheet_cost_is_least(
   left: SceneSet,
   kinds: Int,
 ) {
-  require is_complete(shoot, sheet),
-    every number, page in sheet { is_right_page(shoot, number, page) }
+  require is_complete(shoot, sheet), has_right_pages(shoot, sheet)
   require 0 <= day, 0 <= kinds <= kinds_on(shoot, day)
   require day >= shoot.days.size or guides(sheet, day, left)
   decreases (shoot.days.size - day, kinds)
@@ -257,7 +258,7 @@ proof fn cheapest_call_is_found(
   weather: Weather,
   left: SceneSet,
 ) {
-  require shoot.has_costs(), every number, page in sheet { is_right_page(shoot, number, page) }
+  require shoot.has_costs(), has_right_pages(shoot, sheet)
   require weather < kinds_on(shoot, day), shoot.days[day].weights[weather].value() > 0
   require guides(sheet, day, left)
   claim after_call(sheet, day, weather, left) is some(next)
@@ -279,7 +280,7 @@ pub proof fn nothing_runs_out_without_costs(
   scene: SceneId,
 ) {
   require not shoot.has_costs(), best_weight(shoot, 0, shoot.all_scenes()) > 0
-  require every number, page in sheet { is_right_page(shoot, number, page) }
+  require has_right_pages(shoot, sheet)
   require day < sheet.size, is_reached(shoot, sheet, day, left)
   require scene < shoot.scenes.size, left.has(scene)
   claim not shoot.has_run_out(scene, day)

@@ -56,7 +56,7 @@ pub fn shorten(shoot: Shoot, page: Page) -> ShortPage {
 
   claim result.rows.all_distinct(row => row.label)
   claim every row in result.rows {
-    if row.label.is_marked { can_finish(page.rows, row.label.shown) }
+    if row.label.is_marked { has_row_with_a_chance(page.rows, row.label.shown) }
   }
 
   ignored = scenes_to_ignore(shoot, page)
@@ -75,13 +75,13 @@ fn scenes_to_ignore(shoot: Shoot, page: Page) -> SceneSet {
   ignored
 }
 
-spec fn can_finish(rows: [Row], left: SceneSet) -> Bool {
+spec fn has_row_with_a_chance(rows: [Row], left: SceneSet) -> Bool {
   any row in rows { row.left == left and not row.chance.is_zero() }
 }
 
 spec fn label_of(rows: [Row], ignored: SceneSet, left: SceneSet) -> Label {
   shown = left.difference(ignored)
-  Label { shown, is_marked: shown != left and can_finish(rows, shown) }
+  Label { shown, is_marked: shown != left and has_row_with_a_chance(rows, shown) }
 }
 
 // Rows only share a label if none of them has any chance. What they've missed adds the same cost to
@@ -98,7 +98,7 @@ fn merge_rows(rows: [Row], ignored: SceneSet) -> Map<Label, ShortRow> {
   }
 
   finishable = Set.of(rows.filter(row => not row.chance.is_zero()).map(row => row.left))
-  prove every left: SceneSet { finishable.has(left) == can_finish(rows, left) }
+  prove every left: SceneSet { finishable.has(left) == has_row_with_a_chance(rows, left) }
   var merged = Map<Label, ShortRow>()
   for row in rows {
     shown = row.left.difference(ignored)

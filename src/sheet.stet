@@ -1,7 +1,7 @@
 // The decision sheet: the plan's choices, for just the mornings that following it can lead to.
 import ./chance { Chance }
 import ./choices { no_choice_does_better }
-import ./optimal { best_weight, is_legal, kinds_on, least_cost }
+import ./optimal { best_weight, kinds_on, least_cost }
 import ./plan { Plan }
 import ./scene_set { SceneId, SceneSet }
 import ./sheet_rules {
@@ -104,14 +104,6 @@ fn row_for(plan: Plan, day: Size, weather: [Weather], left: SceneSet) -> Row {
 }
 
 fn call_for(plan: Plan, day: Size, weather: Weather, left: SceneSet) -> Call {
-  claim if result is :shoot(scene) | :starred(some(scene)) {
-    is_legal(plan.shoot, day, weather, left, scene)
-  }
-
-  // **No giving up early.** A call is lost or starred just when the best choice leaves no chance.
-  claim (result is :lost | :starred(_))
-    == (best_weight(plan.shoot, day + 1, left.after(plan.choice(day, weather, left))) == 0)
-
   claim is_best_call(plan.shoot, day, weather, left, result)
 
   choice = plan.choice(day, weather, left)

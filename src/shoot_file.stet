@@ -16,26 +16,26 @@ pub fn Mistake.describe(self) -> Text {
 // A pickup line. One with no name gives the cost of every scene that has no line of its own.
 data Pickup { line_number: Int, cost: Cost, name: Text? }
 
+// What the lines so far have said. A pickup line may come before its scene, so the shoot only gets
+// its costs at the end.
+data Description { shoot: Shoot, pickups: List<Pickup> = [] }
+
+// The word that a line starts with.
+type Keyword = weather | day | spare | scene | pickup
+
 pub fn parse(text: Str) -> Shoot {
   // **Date order.** However the file lists its days, they come out in order, with none twice.
   claim if succeeds { result.has_valid_calendar() }
 
-  var shoot = Shoot { weather_names: [], days: [], scenes: [] }, pickups = List<Pickup>()
+  var description = Description { shoot: Shoot { weather_names: [], days: [], scenes: [] } }
   for index, line in text.trim_prefix("\u{feff}").lines() {
-    invariant has_distinct_dates(shoot)
+    invariant has_distinct_dates(description.shoot)
 
     line_number = index + 1
-    add_line(edit shoot, edit pickups, line_number, line) catch e {
-      fail Mistake { ..e, line_number }
-    }
+    description.add_line(line_number, line) catch e { fail Mistake { ..e, line_number } }
   }
 
-  if not pickups.is_empty() { shoot.costs = scene_costs(shoot.scenes, pickups) }
-  if shoot.days.is_empty() { fail Mistake { message: "no days are listed" } }
-  if shoot.scenes.is_empty() { fail Mistake { message: "no scenes are listed" } }
-  shoot.days.sort_by(day => day.date)
-  shoot.spare_days.sort_by(day => day.date)
-  shoot
+  description.into_shoot()
 }
 
 spec fn has_distinct_dates(shoot: Shoot) -> Bool {
@@ -44,42 +44,78 @@ spec fn has_distinct_dates(shoot: Shoot) -> Bool {
     and every spare in shoot.spare_days { not has_date(shoot.days, spare.date) }
 }
 
-fn add_line(edit shoot: Shoot, edit pickups: List<Pickup>, line_number: Int, raw_line: Str) {
-  claim if has_distinct_dates(old shoot) { has_distinct_dates(shoot) }
+fn Description.add_line(edit self, line_number: Int, raw_line: Str) {
+  claim if has_distinct_dates(old @shoot) { has_distinct_dates(@shoot) }
 
+  line = clean_line(raw_line) else return
+  (keyword, rest) = cut_keyword(line)
+  @check_next(keyword)
+  match keyword {
+    :weather => @shoot.weather_names = parse_weather_names(rest)
+    :day => @shoot.days.push(parse_day(@shoot, rest))
+    :spare => @shoot.spare_days.push(parse_day(@shoot, rest))
+    :scene => @shoot.scenes.push(parse_scene(@shoot, rest))
+    :pickup => @pickups.push(parse_pickup(line_number, rest))
+  }
+}
+
+// Fails if this kind of line can't follow the lines so far.
+fn Description.check_next(self, keyword: Keyword) {
+  has_weather = not @shoot.weather_names.is_empty()
+  if keyword == :weather and has_weather {
+    fail Mistake { message: "the kinds of weather are already listed" }
+  }
+
+  if keyword != :weather and not has_weather {
+    fail Mistake { message: "the 'weather' line has to come first" }
+  }
+
+  if keyword == :scene and @shoot.scenes.size == max_scenes {
+    fail Mistake { message: "at most {max_scenes} scenes can be planned" }
+  }
+}
+
+fn Description.into_shoot(take self) -> Shoot {
+  var shoot = take @shoot
+  if not @pickups.is_empty() { shoot.costs = scene_costs(shoot.scenes, @pickups) }
+  if shoot.days.is_empty() { fail Mistake { message: "no days are listed" } }
+  if shoot.scenes.is_empty() { fail Mistake { message: "no scenes are listed" } }
+  shoot.days.sort_by(day => day.date)
+  shoot.spare_days.sort_by(day => day.date)
+  shoot
+}
+
+// Returns the line with one plain space between its words, or none if it's blank or a comment.
+fn clean_line(raw_line: Str) -> Text? {
   // An editor may show this as two lines, so it's refused even in a comment.
   if unicode.trim(raw_line).char_list().any(is_line_break) {
     fail Mistake { message: "there's a line break in this line that isn't a plain newline" }
   }
 
   line = unicode.words(raw_line).join(" ")
-  if line.is_empty() or line.starts_with("#") { return }
+  if line.is_empty() or line.starts_with("#") { return none }
+  refuse_control_chars(line)
+  line
+}
+
+fn refuse_control_chars(line: Str) {
   if line.char_list().first_where(char => char.is_unsafe_to_print()) is some(control) {
     code_point = "U+{Int(control).hex(4).upper_ascii()}"
     fail Mistake { message: "there's a control character ({code_point}) in this line" }
-  }
-
-  (keyword, after_keyword) = line.cut(' ')
-  rest = after_keyword else ""
-  match keyword {
-    "weather" if shoot.weather_names.is_empty() => shoot.weather_names = parse_weather_names(rest)
-    "weather" => fail Mistake { message: "the kinds of weather are already listed" }
-    "day" | "spare" | "scene" | "pickup" if shoot.weather_names.is_empty() => {
-      fail Mistake { message: "the 'weather' line has to come first" }
-    }
-    "day" => shoot.days.push(parse_day(shoot, rest))
-    "spare" => shoot.spare_days.push(parse_day(shoot, rest))
-    "scene" if shoot.scenes.size < max_scenes => shoot.scenes.push(parse_scene(shoot, rest))
-    "scene" => fail Mistake { message: "at most {max_scenes} scenes can be planned" }
-    "pickup" => pickups.push(parse_pickup(line_number, rest))
-    else => fail Mistake {
-      message: "expected weather, day, spare, scene or pickup, but found '{keyword}'",
-    }
   }
 }
 
 fn is_line_break(char: Char) -> Bool {
   char is '\r' | '\u{b}' | '\u{c}' | '\u{85}' | '\u{2028}' | '\u{2029}'
+}
+
+fn cut_keyword(line: Str) -> (Keyword, Str) {
+  (word, rest) = line.cut(' ')
+  keyword = Keyword.from_name(word) else fail Mistake {
+    message: "expected weather, day, spare, scene or pickup, but found '{word}'",
+  }
+
+  (keyword, rest else "")
 }
 
 fn parse_weather_names(text: Str) -> List<Text> {
@@ -177,17 +213,32 @@ fn parse_forecast(shoot: Shoot, text: Str) -> List<Nat> {
 
 // Reads "Harbor chase | sun cloud | 2027-05-03..2027-05-07", whose last part is optional.
 fn parse_scene(shoot: Shoot, text: Str) -> Scene {
-  parts = text.split('|').map(part => part.trim())
-  if parts.size is not 2 | 3 or parts.any(part => part.is_empty()) {
-    fail Mistake { message: "expected 'scene NAME | WEATHER' or 'scene NAME | WEATHER | DATES'" }
+  parts = split_parts(text, 2) else fail Mistake {
+    message: "expected 'scene NAME | WEATHER' or 'scene NAME | WEATHER | DATES'",
   }
 
   name = parts[0]
-  if shoot.scenes.any(scene => name_key(scene.name) == name_key(name)) { fail listed_twice(name) }
+  if find_scene(shoot.scenes, name) is not none { fail listed_twice(name) }
 
   suits = parse_suits(shoot, parts[1])
   permit = parts.get(2).map(dates => dates.words().map(word => parse_span(word)))
   Scene { name, suits, permit }
+}
+
+// Splits at each `|`, into the required parts and perhaps one more. Returns none for any other
+// number of parts, or if one is empty.
+fn split_parts(text: Str, required: Int) -> List<Str>? {
+  parts = text.split('|').map(part => part.trim())
+  if required <= parts.size <= required + 1 and not parts.any(part => part.is_empty()) {
+    parts
+  } else {
+    none
+  }
+}
+
+fn find_scene(scenes: [Scene], name: Str) -> Int? {
+  key = name_key(name)
+  scenes.find_where(scene => name_key(scene.name) == key)
 }
 
 // Names are the same if they differ only in case, in the amount of space between words or in
@@ -203,11 +254,8 @@ fn name_key(name: Str) -> Text {
 
 // Reads "10000 | Harbor chase", whose last part is optional.
 fn parse_pickup(line_number: Int, text: Str) -> Pickup {
-  parts = text.split('|').map(part => part.trim())
-  if parts.size is not 1 | 2 or parts.any(part => part.is_empty()) {
-    fail Mistake { message: "expected 'pickup COST' or 'pickup COST | NAME'" }
-  }
-
+  parts = split_parts(text, 1)
+    else fail Mistake { message: "expected 'pickup COST' or 'pickup COST | NAME'" }
   cost = parse_cost(parts[0]) else fail Mistake {
     message: "expected a cost from 0 to {max_cost} in plain digits, but found '{parts[0]}'",
   }
@@ -217,13 +265,12 @@ fn parse_pickup(line_number: Int, text: Str) -> Pickup {
 
 fn parse_cost(text: Str) -> Cost? { Cost.of(try text.parse_digits(10)) }
 
-// A pickup line may come before its scene, so this waits until the whole file has been read.
 fn scene_costs(scenes: [Scene], pickups: [Pickup]) -> Costs {
   var own_costs = List<Cost?>.filled(scenes.size, none), default_cost: Cost? = none
   for pickup in pickups {
     line_number = pickup.line_number
     if pickup.name is some(name) {
-      id = scenes.find_where(scene => name_key(scene.name) == name_key(name))
+      id = find_scene(scenes, name)
         else fail Mistake { line_number, message: "no scene is called '{name}'" }
       if own_costs[id] is not none {
         fail Mistake { line_number, message: "'{name}' already has a pickup line" }

@@ -17,6 +17,13 @@ pub type Extension =
   | extra_day(day: Day, carried: List<SceneId>)
   | longer_permit(scene: SceneId, date: Date)
 
+pub fn Extension.date(self) -> Date {
+  match self {
+    :extra_day(day, _) => day.date
+    :longer_permit(_, date) => date
+  }
+}
+
 // The permits that an extra day is valued with, in the order of its lines. An ending permit covers
 // the shooting day before it, and a starting one the shooting day after, but not the day itself.
 pub table Group | has_ending: Bool | has_starting: Bool {

@@ -2,7 +2,7 @@
 import time { Date }
 import unicode
 import zone
-import ./extensions { Extension }
+import ./extensions { Extension, Valuation }
 import ./layout
 import ./money { Money }
 import ./pickups { Risk }
@@ -24,13 +24,16 @@ pub fn first_part(draft: Draft) -> Text {
 
 // The table of values, which plans the shoot again for each line, then any pickups and the sheet.
 pub fn second_part(plan: Plan) -> Text {
-  var sections: List<Text> = [value_table(plan)]
-  if plan.expected_cost() is some(cost) {
+  var sections: List<Text> = [value_section(plan)]
+
+  // A crew with no chance of finishing only needs a sheet if it has costs to save.
+  if not plan.chance().is_zero() or plan.shoot.has_costs() {
     pages = sheet.pages(plan)
-    sections.push(pickup_table(plan.shoot, cost, pickups.risks(plan.shoot, pages)))
+    if plan.expected_cost() is some(cost) {
+      sections.push(pickup_table(plan.shoot, cost, pickups.risks(plan.shoot, pages)))
+    }
+
     sections.push(decision_sheet(plan.shoot, pages))
-  } else if not plan.chance().is_zero() {
-    sections.push(decision_sheet(plan.shoot, sheet.pages(plan)))
   }
 
   sections.join("\n")
@@ -85,43 +88,61 @@ fn scene_key(shoot: Shoot) -> Text {
   "SCENES\n{layout.format_table(rows, [])}"
 }
 
-fn value_table(plan: Plan) -> Text {
-  var headings: List<Text> = ["Change", "Date", "Chance", "Gain"]
-  var alignments: List<unicode.Align> = [:left, :left, :right, :right]
-  if plan.shoot.has_costs() {
-    headings.push("Saving")
-    alignments.push(:right)
-  }
-
-  var rows: List<List<Text>> = [headings + ["Exact gain"]]
+fn value_section(plan: Plan) -> Text {
   valuations = extensions.value_all(plan)
+  "VALUE OF AN EXTRA DAY OR A LONGER PERMIT\n"
+    + value_table(plan.shoot, valuations)
+    + value_footnotes(plan.shoot, valuations)
+}
+
+table ValueColumn | heading: Str | align: unicode.Align {
+  change          | "Change"     | :left
+  date            | "Date"       | :left
+  chance          | "Chance"     | :right
+  gain            | "Gain"       | :right
+  saving          | "Saving"     | :right
+  exact_gain      | "Exact gain" | :left
+}
+
+fn value_table(shoot: Shoot, valuations: [Valuation]) -> Text {
+  columns = ValueColumn.all.filter(column => column != :saving or shoot.has_costs())
+  var rows: List<List<Text>> = [columns.map(column => copy column.heading)]
   for valuation in valuations {
-    (change, date) = describe(plan.shoot, valuation.extension)
-    gain = valuation.gain
-    var cells: List<Text> = [change, long_date(date), valuation.chance.percent(), gain.percent()]
-    if valuation.saving is some(saving) { cells.push(saving.rounded()) }
-    rows.push(cells + [gain.fraction()])
+    rows.push(columns.map(column => value_cell(shoot, valuation, column)))
   }
 
-  var text = "VALUE OF AN EXTRA DAY OR A LONGER PERMIT\n"
-  text += layout.format_table(rows, alignments)
-  text += "Each line is one change on its own, so the gains can't be added together.\n"
+  layout.format_table(rows, columns.map(column => column.align))
+}
+
+fn value_cell(shoot: Shoot, valuation: Valuation, column: ValueColumn) -> Text {
+  match column {
+    :change => describe(shoot, valuation.extension)
+    :date => long_date(valuation.extension.date())
+    :chance => valuation.chance.percent()
+    :gain => valuation.gain.percent()
+    :saving => valuation.saving?.rounded() else panic("with costs, every change has a saving")
+    :exact_gain => valuation.gain.fraction()
+  }
+}
+
+fn value_footnotes(shoot: Shoot, valuations: [Valuation]) -> Text {
+  var text = "Each line is one change on its own, so the gains can't be added together.\n"
   if valuations.any(valuation => valuation.extension is :longer_permit(_, _)) {
     text += "A longer permit is only tried on the nearest days. Another day may gain more.\n"
   }
 
-  if plan.shoot.spare_days.is_empty() {
+  if shoot.spare_days.is_empty() {
     text += "No spare day is listed, so an extra day has the last day's forecast.\n"
   }
 
   text
 }
 
-fn describe(shoot: Shoot, extension: Extension) -> (Text, Date) {
+fn describe(shoot: Shoot, extension: Extension) -> Text {
   match extension {
-    :extra_day(day, carried) if carried.is_empty() => ("Extra day", day.date)
-    :extra_day(day, carried) => ("Extra day, with permit for {letters(carried)}", day.date)
-    :longer_permit(scene, date) => ("Permit for {layout.name(shoot.scenes[scene].name)}", date)
+    :extra_day(_, carried) if carried.is_empty() => "Extra day"
+    :extra_day(_, carried) => "Extra day, with permit for {letters(carried)}"
+    :longer_permit(scene, _) => "Permit for {layout.name(shoot.scenes[scene].name)}"
   }
 }
 

@@ -165,12 +165,12 @@ fn pickup_table(shoot: Shoot, expected: Money, risks: [Risk]) -> Text {
 }
 
 fn sheet_heading(shoot: Shoot) -> Text {
-  mark = if shoot.has_costs() { "A star" } else { `"lost"` }
+  hopeless_call = if shoot.has_costs() { "A star" } else { `"lost"` }
   """
     DECISION SHEET
     Each morning, find the row for the scenes that are left, and shoot the one
     under that day's weather. The chance is that of finishing, before the weather
-    is known. {mark} means that the shoot can no longer be finished.
+    is known. {hopeless_call} means that the shoot can no longer be finished.
     If a day doesn't go as the sheet says, its later rows may be wrong for you.
     List the days and scenes that are left, and run the command again.
 
@@ -197,7 +197,7 @@ fn page_table(shoot: Shoot, page: Page) -> Text {
     text += "If an ignored scene is unshot, your chance is 0%, whatever your row says.\n"
   }
 
-  if short.rows.any(row => row.label.is_marked) {
+  if short.rows.any(row => row.label.has_plus) {
     text += "If an ignored scene is unshot and your letters have a + row, use that one.\n"
   }
 
@@ -210,7 +210,7 @@ fn weather_labels(shoot: Shoot, kinds: [Weather]) -> List<Text> {
 
 fn label_text(label: Label) -> Text {
   scenes: Text = if label.shown.is_empty() { "none" } else { letters(label.shown.list()) }
-  if label.is_marked { "{scenes}+" } else { scenes }
+  if label.has_plus { "{scenes}+" } else { scenes }
 }
 
 fn call_text(call: Call) -> Text {

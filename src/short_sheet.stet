@@ -5,20 +5,20 @@ import ./sheet { Call, Page, Row }
 import ./shoot { Shoot }
 
 // A crew that has missed a scene can show the same scenes as one that can still finish. It has no
-// chance, and so only costs decide its calls. Each crew then has its own row, and this one's is
-// marked.
-pub data Label { shown: SceneSet, is_marked: Bool }
+// chance, and so only costs decide its calls. Each crew then has its own row, and this one's has
+// a `+`.
+pub data Label { shown: SceneSet, has_plus: Bool }
 
 pub data ShortRow { label: Label, chance: Chance, calls: List<Call> }
 
 // The ignored scenes are those that were left off some row.
 pub data ShortPage { ignored: SceneSet, rows: List<ShortRow> }
 
-// Where a crew looks. It drops the ignored scenes, and if it had any, it prefers a marked row.
+// Where a crew looks. It drops the ignored scenes, and if it had any, it prefers a row with a `+`.
 spec fn ShortPage.label_for(self, left: SceneSet) -> Label {
   shown = left.difference(@ignored)
-  has_marked_row = any row in @rows { row.label == Label { shown, is_marked: true } }
-  Label { shown, is_marked: shown != left and has_marked_row }
+  has_plus_row = any row in @rows { row.label == Label { shown, has_plus: true } }
+  Label { shown, has_plus: shown != left and has_plus_row }
 }
 
 // True if the full row's crew is sent to the short row, and is told just the same there.
@@ -48,7 +48,7 @@ pub fn shorten(shoot: Shoot, page: Page) -> ShortPage {
     any short in result.rows { stands_for(result, short, full) }
   }
 
-  // **No clutter.** Some crew needs each row, and no label is repeated. A row is only marked if
+  // **No clutter.** Some crew needs each row, and no label is repeated. A row only has a `+` if
   // another with the same scenes has a chance of finishing.
   claim every short in result.rows {
     any full in page.rows { stands_for(result, short, full) }
@@ -56,7 +56,7 @@ pub fn shorten(shoot: Shoot, page: Page) -> ShortPage {
 
   claim result.rows.all_distinct(row => row.label)
   claim every row in result.rows {
-    if row.label.is_marked { has_row_with_a_chance(page.rows, row.label.shown) }
+    if row.label.has_plus { has_row_with_a_chance(page.rows, row.label.shown) }
   }
 
   ignored = scenes_to_ignore(shoot, page)
@@ -81,7 +81,7 @@ spec fn has_row_with_a_chance(rows: [Row], left: SceneSet) -> Bool {
 
 spec fn label_of(rows: [Row], ignored: SceneSet, left: SceneSet) -> Label {
   shown = left.difference(ignored)
-  Label { shown, is_marked: shown != left and has_row_with_a_chance(rows, shown) }
+  Label { shown, has_plus: shown != left and has_row_with_a_chance(rows, shown) }
 }
 
 // Rows only share a label if none of them has any chance. What they've missed adds the same cost to
@@ -102,7 +102,7 @@ fn merge_rows(rows: [Row], ignored: SceneSet) -> Map<Label, ShortRow> {
   var merged = Map<Label, ShortRow>()
   for row in rows {
     shown = row.left.difference(ignored)
-    label = Label { shown, is_marked: shown != row.left and finishable.has(shown) }
+    label = Label { shown, has_plus: shown != row.left and finishable.has(shown) }
     if merged.get(label) is some(kept) {
       if kept.chance != row.chance or kept.calls != row.calls {
         panic("rows with one label have the same chance and calls")
@@ -115,7 +115,7 @@ fn merge_rows(rows: [Row], ignored: SceneSet) -> Map<Label, ShortRow> {
   merged
 }
 
-// Alphabetical, with a marked row after its unmarked one, and a row with no scenes last.
+// Alphabetical, with a `+` row after the one that has the same scenes, and a row with none last.
 fn in_order(rows: Map<Label, ShortRow>) -> List<ShortRow> {
   proved require every label, row in rows { row.label == label }
   claim result.all_distinct(row => row.label)
@@ -125,7 +125,7 @@ fn in_order(rows: Map<Label, ShortRow>) -> List<ShortRow> {
   }
 
   labels =
-    rows.keys().sorted_by(label => (label.shown.is_empty(), label.shown.list(), label.is_marked))
+    rows.keys().sorted_by(label => (label.shown.is_empty(), label.shown.list(), label.has_plus))
   prove labels.all_distinct(label => label) and every label in labels { rows.has(label) }
   labels.map(label => rows[label])
 }

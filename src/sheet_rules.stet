@@ -265,6 +265,7 @@ proof fn cheapest_call_is_found(
     and least_cost(shoot, day + 1, next)
       == least_over_choices(shoot, day, weather, left, shoot.scenes.size)
 
+  // A crew that has finished has no row, and waiting is all that it can do.
   if left.is_empty() {
     finished_crew_waits(shoot, day, weather, left, shoot.scenes.size)
   }

@@ -3,6 +3,7 @@ import cli
 import io
 import system
 import ./extensions
+import ./outlooks
 import ./plan { Draft }
 import ./report
 import ./shoot_file
@@ -33,8 +34,9 @@ claim before extensions.value(_, _) {
 }
 
 // Nor is any expected cost worked out until then.
-claim before Draft.into_plan(_) {
-  any report.first_part(_) returned text { io.write_stdout(text.bytes) returned _ }
+claim before outlooks.work_backward(_, pass) {
+  pass is :chance
+    or any report.first_part(_) returned text { io.write_stdout(text.bytes) returned _ }
 }
 
 fn complain(exit_code: u8, message: Str) -> u8 {

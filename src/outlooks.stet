@@ -135,8 +135,9 @@ fn figure_for(shoot: Shoot, pass: Pass, day: Size, left: SceneSet, tomorrow: [Na
   total
 }
 
-// Both outlooks are tomorrow's. If there's one for costs, it decides between equal chances.
-pub fn best_choice(
+// Both outlooks are tomorrow's. If there's one for costs, it decides between equal chances. This is
+// inline because planning spends most of its time here.
+pub inline fn best_choice(
   shoot: Shoot,
   day: Size,
   weather: Weather,

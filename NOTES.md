@@ -36,7 +36,6 @@ These are the ones that neither SPEC.md nor README.md gives.
 ### Pickups and the sheet
 - Under PICKUPS, scenes go by their exact chances of being unshot, and ties go by letter.
 - Between choices with equal chances and equal expected costs, shooting beats waiting. Then the scene that suits the fewest kinds of weather goes first, and then the one that's listed first.
-- An impossible shoot with no pickup line gets no sheet.
 - A `+` row comes just after the row with the same letters. One row for both crews would break rule 3, 4 or 6.
 - An `Ignore` line's letters are in order. Rule 10's warning comes straight after that line, before any line about `+` rows. The lines below the rows don't affect the widths of the columns.
 

@@ -1,14 +1,22 @@
 # Saving Scenes for Rain
 
-`coverset` works out the exact chance of finishing a location shoot when indoor scenes are held in
-reserve for bad weather. It prints that chance, what an extra day or a longer permit would add to
-it, and a sheet that says what to shoot each morning. Given the cost of coming back for each scene,
-it also prices the [pickups](#pickups).
+`coverset` is a command for a film's location manager. You list the scenes, the weather that each
+needs, their permits and each day's forecast. It works out the exact chance of finishing the shoot
+when indoor scenes, called *cover sets*, are held in reserve for bad weather.
+
+It prints that chance, what an extra day or a longer permit would add to it, and a sheet that says
+what to shoot each morning. Given the cost of coming back for each scene, it also prices the
+[pickups](#pickups). Before you rely on a report, read
+[what it can't tell you](#what-the-report-cant-tell-you).
+
+## Running it
+
+From this folder, build the command and run it on an example with twelve scenes:
 
     stet release -o out/coverset
     out/coverset examples/lighthouse.shoot
 
-With no file, it reads standard input:
+With no file, it reads standard input. This shoot has one outdoor scene and one cover set:
 
     out/coverset <<END
     weather sun rain
@@ -49,11 +57,17 @@ A               33.33%  A    lost
 B                 100%  B    B
 ```
 
-The crew shoots at most one scene a day, and learns each day's weather that morning. One day's
-weather is taken to be independent of another's. Spells of bad weather can make the real chance
-lower than the one that's printed.
+The sheet says to shoot the harbor chase (A) if Monday is sunny, and the kitchen (B) if it rains.
+The crew shoots at most one scene a day, and learns each day's weather that morning. "wait" means
+that it shoots nothing that day. The sheet only has rows for the mornings that following it can lead
+to, and it stops once the shoot is finished or lost.
+
+An impossible shoot has a chance of exactly 0. Its report gives a reason, and still shows whether an
+extra day or a longer permit would rescue it.
 
 ## Describing a shoot
+
+A description is a text file with these kinds of line:
 
 | Line | Meaning |
 |-|-|
@@ -66,53 +80,35 @@ lower than the one that's printed.
 | `pickup 2000` | That cost for every scene with no line of its own. |
 
 Dates are written as 2027-05-03. Blank lines, and lines that start with `#`, are skipped. A comment
-needs a line of its own.
+needs a line of its own. A shoot can have up to 20 scenes, and more are refused.
+
+Each scene needs a name of its own. Names match apart from case and invisible characters, both here
+and on a pickup line. The amount of space between words doesn't matter, but a missing space makes a
+different name, so `INT.KITCHEN` isn't `INT. KITCHEN`. Case is matched by no one language's rules,
+so `Kapı` and `KAPI` differ too.
 
 Names can be in any script. The report follows a right-to-left name, such as a Hebrew or Arabic one,
 with an invisible left-to-right mark (U+200E), which keeps the columns in order. A description can't
 have that mark, so type such a name, or copy it from the description and not from the report.
 
-An extra day is valued alone, with its *ending* permits, with its *starting* permits, and with both.
-Ending permits cover the nearest shooting day before it, and starting permits the nearest after it,
-but not the day itself. Each gains just that one date.
+## Extra days and longer permits
 
-A permit belongs to one scene, and a longer permit is valued for one scene at a time. That can
-understate a longer permit for a location that several scenes share. A longer permit is only tried on
-the nearest shooting day before and after each range, so another day may gain more.
+Each line in the table of values is one change to the shoot. Its gain is in percentage points, and
+the largest comes first.
 
-The shoot is planned again for each line in the table of values, so the time grows with the days,
-the spare days and the separate dates or ranges in the permits. Each further scene doubles it, and
-the limit is 20. Everything above that table, including the chance, is printed before any of its
-lines is valued.
+Every spare day is valued as an extra day. If you list none, the extra day is the day after the
+last, and has the last day's forecast. It's valued alone, with its *ending* permits, with its
+*starting* permits, and with both. Ending permits cover the nearest shooting day before it, and
+starting permits the nearest after it, but not the day itself. Each gains just that one date. Other
+spare days don't count as shooting days.
 
-| Scenes | Days | Each scene's permit | Time |
-|-|-|-|-|
-| 12 | 21 | one range | under a second |
-| 12 | 28 | three separate days a week | 13 seconds |
-| 12 | 90 | three separate days a week | 3 minutes |
-| 16 | 22 | one range | 15 seconds |
-| 20 | 24 | one range | 6 minutes, and 3 GB |
-
-Memory grows with the days and with the digits in the chances, and doubles with each scene. The
-command sets no limit on it. These shoots have no permits or pickup lines:
-
-| Scenes | Days | Each day's chances | Memory |
-|-|-|-|-|
-| 16 | 60 | `sun 63% rain 37%` | 0.6 GB |
-| 16 | 120 | the same | 1.6 GB |
-| 17 | 60 | the same | 1.2 GB |
-| 20 | 60 | the same | 9 GB |
-| 16 | 60 | `sun 63.1234567% rain 36.8765433%` | 1.4 GB |
-
-The exit code is 0 for a report, even of an impossible shoot, 1 for a mistake in the description,
-2 for a wrong argument or an unreadable file, and 3 if the output couldn't be written. If the part
-above the table can't be written, even to a closed pipe, the command stops there with 3. A reader
-that leaves after that part, as `head` does, ends it quietly with 141.
+A longer permit adds one shooting day to one scene's permit. That day is the nearest before or after
+one of the permit's ranges.
 
 ## Pickups
 
 A crew that can't finish shoots what it can, and comes back later for the rest, as *pickups*. To
-price them, add lines like these to the shoot at the top of this page:
+price them, add lines like these to the two-day shoot above:
 
     pickup 2000
     pickup 10000 | Harbor chase
@@ -120,13 +116,7 @@ price them, add lines like these to the shoot at the top of this page:
 They go anywhere after the weather line, and if there are any, every scene needs a cost. A cost is
 plain digits, from 0 to 999999999.
 
-Names match apart from case and invisible characters. The amount of space between words doesn't
-matter, but a missing space makes a different name, so `INT.KITCHEN` doesn't find `INT. KITCHEN`.
-Case is matched by no one language's rules, so `Kapı` and `KAPI` differ too. The same rules decide
-whether a scene is listed twice.
-
-The report is the same above the table of values, and that part doesn't wait for any cost. Below
-it, you get:
+The report is the same above the table of values. Below that, you get:
 
 ```
 VALUE OF AN EXTRA DAY OR A LONGER PERMIT
@@ -148,29 +138,31 @@ A               33.33%  A    wait*
 B                 100%  B    B
 ```
 
-- **The highest chance of finishing still comes first, even where it costs more.** Only between
-  choices with exactly equal chances, including zero, is the lowest expected cost taken. A scene
-  that costs 0 still has to be shot for the shoot to be finished.
+- The highest chance of finishing still comes first. Only between choices with exactly equal
+  chances, including zero, is the lowest expected cost taken. A scene that costs 0 still has to be
+  shot for the shoot to be finished.
 - A saving is the shoot's expected cost, less that of the shoot with just that change. It can be
-  negative, since a change may open a costly way to finish.
-- Unshot is a scene's chance of being left at the end, if the crew follows the sheet.
+  negative, since a change may open a costly way to finish. Among equal gains, the largest saving
+  comes first.
+- Unshot is a scene's chance of being left at the end, if the crew follows the sheet. The likeliest
+  pickup comes first.
 - The sheet never says "lost". A call that leaves no chance of finishing has a star, and the sheet
-  carries on. An impossible shoot gets a sheet too.
-
-Pickup lines about double the time and the memory, as on these four shoots:
-
-| Scenes | Days | Each scene's permit | Without pickup lines | With them |
-|-|-|-|-|-|
-| 12 | 21 | one range | 0.6 seconds, 13 MB | 1.2 seconds, 20 MB |
-| 16 | 22 | one range | 14 seconds, 180 MB | 29 seconds, 350 MB |
-| 20 | 24 | not needed | 19 seconds, 3 GB | 40 seconds, 6 GB |
-| 20 | 24 | one range | 5 minutes, 3 GB | 12 minutes, 6 GB |
+  carries on. An impossible shoot only gets a sheet if it has pickup lines.
 
 ### Scenes that have run out
 
 A scene has *run out* once its permit covers neither that day nor any later shooting day. Spare
 days, days off and the weather play no part. It still counts under PICKUPS, but the crew can do
-nothing about it, so the sheet leaves it off the rows:
+nothing about it, so the sheet leaves it off the rows. Here the harbor is only permitted on Monday:
+
+    weather sun rain
+    day 2027-05-03 sun 60% rain 40%
+    day 2027-05-04 sun 1/3 rain 2/3
+    scene Harbor chase | sun | 2027-05-03
+    scene Kitchen | any
+    pickup 2000
+
+That shoot's page for Tuesday ignores it:
 
 ```
 Tue 2027-05-04  chance  sun    rain
@@ -186,7 +178,20 @@ If you dropped any, your chance is 0%, whatever the row says.
 
 A crew that has missed a scene may then have the same letters as one that can still finish. Their
 chances differ, and their calls may too, since the first crew only has costs left to save. So each
-has a row, and the one for the crew that missed a scene has a `+`:
+has a row, and the one for the crew that missed a scene has a `+`. Take this shoot:
+
+    weather sun rain
+    day 2027-05-03 sun 50% rain 50%
+    day 2027-05-04 sun 100%
+    day 2027-05-05 sun 10% rain 90%
+    scene Harbor chase | sun | 2027-05-03
+    scene Signpost | sun | 2027-05-04
+    scene Stunt | sun
+    pickup 1000
+    pickup 50000 | Stunt
+
+On Tuesday, a crew that shot the harbor chase goes on to the signpost (B). One that was rained out
+can't finish, so it shoots the costly stunt (C):
 
 ```
 Tue 2027-05-04  chance  sun
@@ -197,9 +202,67 @@ If an ignored scene is unshot, your chance is 0%, whatever your row says.
 If an ignored scene is unshot and your letters have a + row, use that one.
 ```
 
-With `pickup 2000`, the lighthouse example's sheet has 348 rows, and its last page has 15. Every mix
-of missed scenes is still worked out, so a short sheet may not be a quick one. If 20 scenes each
-have just one day on which they can be shot, 39 rows stand for a million mornings.
+With `pickup 2000`, the lighthouse example's sheet has 348 rows, and its last page has 15.
+
+## What the report can't tell you
+
+- **Spells of bad weather can make the real chance lower.** One day's weather is taken to be
+  independent of another's, and the report doesn't say so. One scene that needs sun, in three days
+  that each have an even chance of it, gets 87.50%. If one spell decides all three days, it's 50%.
+- **The sheet may be wrong once you depart from it.** After a broken camera, say, your row may be
+  missing, or be meant for another crew. It may even show 0% when you could still finish. List the
+  days and scenes that are left, and run the command again.
+- **Weather that you gave no chance has no call.** After `day 2027-05-03 sun 100%`, that page has no
+  column for rain. If it rains anyway, the sheet names no cover set, even when one is free.
+- **A small chance of finishing outranks any cost.** The sheet will leave a costly scene at risk to
+  keep a 1% chance of finishing, and the report doesn't show what giving up would have saved.
+- **A tie may decide which of two like scenes is at risk.** With `pickup 2000`, the lighthouse
+  example leaves Coast road unshot 4.47% of the time, and Beach walk 0.63%. They differ only in
+  name, and swapping their lines swaps those figures.
+- **A permit that scenes share can be understated.** A permit belongs to one scene, and a longer one
+  is valued for one scene at a time. No line shows one more day for a whole location.
+- **A longer permit is only tried on the nearest days,** so another day may gain more.
+
+## Time and memory
+
+A dozen scenes in three weeks take about a second, but a large shoot can take minutes and many
+gigabytes. The command sets no limit on either. Everything above the table of values, including the
+chance, is printed before that table or any cost is worked out.
+
+- Each further scene doubles the time and the memory, and pickup lines about double both again.
+- The shoot is planned again for each line in the table of values, so the time grows with the days,
+  the spare days and the separate dates or ranges in the permits.
+- Memory grows with the days and with the digits in the chances.
+- Every mix of missed scenes is worked out, so a short sheet may not be a quick one. If 20 scenes
+  each have just one day on which they can be shot, 39 rows stand for a million mornings.
+
+These figures are from one run each of a release build. Two scenes in three need sun, and the rest
+are cover sets. Each day has `sun 63% rain 37%`, except in the last row, which has
+`sun 63.1234567% rain 36.8765433%`.
+
+| Scenes | Days | Each scene's permit | Without pickup lines | With them |
+|-|-|-|-|-|
+| 12 | 21 | one range | 0.4 seconds, under 20 MB | 0.9 seconds, 21 MB |
+| 12 | 28 | three separate days a week | 6 seconds, under 20 MB | 12 seconds, 27 MB |
+| 12 | 90 | three separate days a week | 2 minutes, 60 MB | 3.5 minutes, 120 MB |
+| 16 | 22 | one range | 11 seconds, 170 MB | 22 seconds, 330 MB |
+| 16 | 60 | not needed | 2 seconds, 0.5 GB | 5 seconds, 1 GB |
+| 16 | 120 | not needed | 4 seconds, 1.4 GB | 10 seconds, 2.7 GB |
+| 20 | 24 | not needed | 13 seconds, 3 GB | 29 seconds, 6 GB |
+| 20 | 24 | one range | 4.5 minutes, 3 GB | 9 minutes, 6 GB |
+| 20 | 60 | not needed | 35 seconds, 8 GB | 90 seconds, 16 GB |
+| 16 | 60 | not needed | 4 seconds, 1.2 GB | 9 seconds, 2.4 GB |
+
+## Exit codes
+
+| Code | Meaning |
+|-|-|
+| 0 | The report was printed, even if the shoot is impossible. |
+| 1 | The description has a mistake. |
+| 2 | An argument is wrong, or the file can't be read. |
+| 3 | The output couldn't be written. If that happens above the table of values, even with a closed pipe, the command stops there. |
+| 101 | One of the [checks at run time](#whats-checked-at-run-time) failed. |
+| 141 | The reader left after the part above the table of values, as `head` does. There's no message. |
 
 ## What's proved
 
@@ -214,7 +277,8 @@ claims.
   100%, and weather that's left out has none.
 - Every shoot that's planned has its days in date order, with none twice, even with an extra day.
 
-**Planning** (src/plan.stet, src/strategies.stet, src/shoot.stet, src/scene_set.stet)
+**Planning** (src/plan.stet, src/outlooks.stet, src/strategies.stet, src/shoot.stet,
+src/scene_set.stet)
 
 - The planner only chooses a scene that's still to be shot, within its permit and in weather that
   suits it.
@@ -253,9 +317,6 @@ src/pickups.stet)
 - A crew that hasn't shot a scene that has run out has no chance of finishing, whether or not it has
   followed the sheet (src/sheet_rules.stet).
 
-A crew that has departed from the sheet may find a row that's wrong for it. The sheet says so, and
-tells it to list the days and scenes that are left, and run the command again.
-
 **Extra days and longer permits,** before they're turned into text (src/extensions.stet,
 src/extension_rules.stet)
 
@@ -282,25 +343,28 @@ src/extension_rules.stet)
 
 ## What's only tested
 
-- **The rest of reading a file:** that a valid one is accepted, that each day's line ends up in the
-  shoot, the scenes with their weather and permits, that no scene is listed twice, that each scene
-  gets the cost on its pickup line, and the messages for mistakes.
-- **The report's text:** which number, date, name or letter goes where, that fractions are in lowest
-  terms, and the heading and reason for an impossible shoot. So are the exit codes.
-- **Warnings:** that a page which ignores a scene warns a crew that hasn't shot it. With that
-  warning, no crew is told a better chance than it has, even if it has departed from the sheet.
-  Also that the table of values says so whenever some day for a permit wasn't tried.
-- **Right-to-left names:** that they move no other column. That's tested with a small model of how a
-  screen lays out such text.
-- **Order:** how ties are broken between equal chances and costs, that the largest gain and then the
-  largest saving come first, that the likeliest pickup does, and the order of a page's rows.
+- **The rest of reading a file is only tested.** Tests check that a valid one is accepted, that each
+  day's line ends up in the shoot, and that each scene gets its weather, its permit and its cost.
+  They also check that no scene is listed twice, and the messages for mistakes.
+- **So is the report's text.** That covers which number, date, name or letter goes where, that
+  fractions are in lowest terms, the heading and reason for an impossible shoot, and the exit codes.
+- **So are the warnings.** A page that ignores a scene warns a crew that hasn't shot it. With that
+  warning, no crew is told a better chance than it has, even if it has departed from the sheet. The
+  table of values says so whenever some day for a permit wasn't tried.
+- **So is the layout of right-to-left names.** A small model of a screen checks that they move no
+  other column.
+- **So is the order of things.** That covers how ties are broken between equal chances and costs,
+  and the order of the table of values, of the pickups and of a page's rows.
 
 The tests write generated shoots of up to 6 scenes and 17 days as files, with spare days, and read
 the printed report as a user would. They follow its sheet through every run of weather, and compare
 its chance and its whole table of values with an exhaustive search. With pickup lines, they also
 compare every call with that search's, and the PICKUPS section with what following the sheet leaves.
-The built program's report on the example has to match examples/lighthouse.report, so save that
-again if you change the wording.
+
+Whole reports are checked exactly in src/cases/, and the tests' models and helpers are in
+src/testing/. If you change a sentence that recurs in reports, change src/testing/wording.tests too,
+and save examples/lighthouse.report again, since the built program's report has to match it. Run
+`stet prove --thorough` and `stet test --thorough --scripts` to check everything.
 
 ## What's checked at run time
 
